@@ -1,0 +1,23 @@
+# Notes
+
+## Open questions about the spec
+- **Does it have to be TURN?** The spec names no wire format, and TURN has no challenge for a new
+  address. The relay has a small protocol of its own, so TURN clients can't use it.
+- **Is a peer an "unconfirmed address"?** Peers send plain UDP, so they can't answer a challenge. A
+  peer counts as confirmed once a caller has invited it and a packet has come from it. Until then it
+  is sent nothing. So a peer has to speak first, unless it's another address of this relay, and two
+  devices on two different relays can't reach each other.
+- **Who may ask for an address?** The spec doesn't say, and an open relay carries anyone's traffic.
+  Each device needs a key that's derived from the operator's secret. Keys don't expire, and the only
+  way to revoke one is to change the secret.
+- **Is a peer a host, or a host and a port?** It's a host and a port. All of the relay's addresses
+  share a host, so inviting a whole host would invite every other caller.
+
+## Rules that must always hold
+1. I never get a packet from a peer that I haven't invited, or whose invitation has expired.
+2. An address that isn't confirmed is never sent more bytes than it has sent.
+3. My session moves only when I answer a challenge from the new address.
+4. A delayed or replayed request never moves my session back, or changes anything else.
+5. A channel number rests before it means another peer, so a late packet can't reach the wrong one.
+6. My relay address is mine alone until it expires, and it rests before anyone else gets it.
+7. Every packet is reported, either as carried or as dropped with a reason.
