@@ -1,0 +1,41 @@
+// The challenge for an address is a cookie that's sent there and nowhere else, so a device that
+// returns it can receive at that address. Nothing is stored for a challenge, so forged requests
+// can't fill a table or push out a real device's challenge.
+import arrays
+import net
+import sha256
+import ./signing { SigningKey }
+import ./wire { Cookie }
+
+pub const cookie_lifetime = 10s
+
+pub type Cookies { key: SigningKey, started: MonotonicTime }
+
+// `seed` has to be random, so that cookies don't outlive the process whose clock they're dated by.
+pub fn Cookies.new(seed: [u8], now: MonotonicTime) -> Cookies {
+  Cookies { key: SigningKey.of_secret(seed), started: now }
+}
+
+pub fn Cookies.issue(self, address: net.Peer, now: MonotonicTime) -> Cookie {
+  @dated(address, u64.of((now - @started).ms()) else panic("the monotonic clock went back"))
+}
+
+pub fn Cookies.confirms(self, cookie: Cookie, address: net.Peer, now: MonotonicTime) -> Bool {
+  issued_ms = cookie.be64(0) else return false
+  age = now - @started - Duration.from_ms(Int.of(issued_ms) else return false)
+  age < cookie_lifetime and sha256.constant_time_eq(cookie, @dated(address, issued_ms))
+}
+
+// A cookie is its date, and then a tag for that date and the address.
+fn Cookies.dated(self, address: net.Peer, issued_ms: u64) -> Cookie {
+  date = issued_ms.be_bytes()
+  var subject = copy date[..]
+  if address.endpoint() is some(endpoint) {
+    subject.extend(endpoint.address.bytes())
+    subject.put_be16(endpoint.port)
+  }
+
+  subject.put_be32(address.zone)
+  tag = @key.tag(subject)
+  arrays.filled_by(i => if i < date.size { date[i] } else { tag[i - date.size] })
+}

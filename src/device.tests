@@ -1,0 +1,35 @@
+// A device's side of the protocol, for tests. It's written from PROTOCOL.md, and uses none of the
+// relay's code.
+import sha256
+
+pub const secret = "a secret for the tests"
+pub const no_cookie: [u8; 24] = [0; 24]
+
+pub fn device_key(name: Str) -> List<u8> {
+  copy sha256.hmac_bytes(sha256.sha256(secret), "device{name}")[..]
+}
+
+pub fn signed(key: [u8], kind: u8, port: u16, number: u64, body: [u8]) -> List<u8> {
+  var bytes = concat([[kind], port.be_bytes(), number.be_bytes(), body])
+  bytes.grow_to(48, 0)
+  concat([bytes, sha256.hmac_bytes(key, bytes)[..16]])
+}
+
+pub fn allocate_request(name: Str, nonce: u64, cookie: [u8]) -> List<u8> {
+  signed(device_key(name), 0x10, 0, nonce, concat([cookie, [u8(name.size)], name]))
+}
+
+pub type Answer = silence | challenge(List<u8>)
+
+// Checks that a reply is signed and belongs to the request, and says what it means.
+pub fn read_reply(key: [u8], request: [u8], reply: [u8]) -> Answer {
+  if reply.is_empty() { return :silence }
+  end = reply.size - 16
+  expect reply[end..] == sha256.hmac_bytes(key, reply[..end])[..16]
+  expect reply[1..11] == request[1..11]
+  body = reply[11..end]
+  match reply[0] {
+    0x90 => :challenge(copy body)
+    else => panic("an unknown kind of reply")
+  }
+}

@@ -1,0 +1,29 @@
+// Keys, and the tags that they put on messages. The operator's secret gives each device a key. No
+// key is ever sent over the network.
+import arrays
+import sha256
+
+pub const tag_size = 16
+
+pub type SigningKey { bytes: [u8; 32] }
+
+pub fn SigningKey.of_secret(secret: [u8]) -> SigningKey {
+  SigningKey { bytes: sha256.sha256(secret) }
+}
+
+pub fn SigningKey.for_device(self, name: [u8]) -> SigningKey { @derive("device", name) }
+
+fn SigningKey.derive(self, purpose: Str, subject: [u8]) -> SigningKey {
+  SigningKey { bytes: sha256.hmac_bytes(@bytes, concat([purpose, subject])) }
+}
+
+pub fn SigningKey.tag(self, message: [u8]) -> [u8; tag_size] {
+  sum = sha256.hmac_bytes(@bytes, message)
+  arrays.filled_by(i => sum[i])
+}
+
+// Returns whether the datagram ends with this key's tag for the rest of it.
+pub fn SigningKey.has_signed(self, datagram: [u8]) -> Bool {
+  end = datagram.size - tag_size
+  end >= 0 and sha256.constant_time_eq(@tag(datagram[..end]), datagram[end..])
+}

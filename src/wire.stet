@@ -1,0 +1,71 @@
+// The protocol's datagrams as bytes. PROTOCOL.md describes them.
+import cursor { Cursor }
+import ./signing { SigningKey, tag_size }
+
+pub const max_datagram_size = 65_536
+
+// A request is padded to this size, so that there's room to answer it at an unconfirmed address.
+pub const min_request_size = 64
+
+const header_size = 11
+const max_name_size = 64
+
+pub type Cookie = [u8; 24]
+
+// A reply repeats its request's header, so that the device can match them up.
+pub data Header { port: u16, number: u64 }
+
+pub data Allocate { cookie: Cookie, device: List<u8> }
+
+// A datagram that arrived at the main port. Its signature hasn't been checked.
+pub type Message = allocate(Header, Allocate)
+
+pub type Reply = challenge(Cookie)
+
+// Returns none for anything that isn't a well-formed message to the relay.
+pub fn parse(datagram: [u8]) -> Message? {
+  if datagram.size < min_request_size { return none }
+  var fields = cursor.new(datagram[..datagram.size - tag_size])
+  message = read_request(edit fields) catch _ { return none }
+  if fields.rest.all(padding => padding == 0) { message } else { none }
+}
+
+data Malformed {}
+
+fn read_request(edit fields: Cursor) -> Message {
+  kind = fields.u8()
+  header = Header { port: fields.be16(), number: fields.be64() }
+  match kind {
+    0x10 => :allocate(header, Allocate {
+      cookie: read_cookie(edit fields),
+      device: read_name(edit fields),
+    })
+    else => fail Malformed {}
+  }
+}
+
+fn read_cookie(edit fields: Cursor) -> Cookie {
+  var cookie: Cookie = [0; 24]
+  for edit byte in cookie { byte = fields.u8() }
+  cookie
+}
+
+fn read_name(edit fields: Cursor) -> List<u8> {
+  size = fields.u8()
+  if not (1 <= size <= max_name_size) { fail Malformed {} }
+  copy fields.bytes(size)
+}
+
+table kind_of(reply: Reply) -> u8 { :challenge(_) => 0x90 }
+
+pub fn signed_reply(key: SigningKey, header: Header, reply: Reply) -> List<u8> {
+  var bytes: List<u8> = [kind_of(reply)]
+  bytes.put_be16(header.port)
+  bytes.put_be64(header.number)
+  match reply {
+    :challenge(cookie) => bytes.extend(cookie)
+  }
+
+  bytes.extend(key.tag(bytes))
+  bytes
+}
