@@ -2,10 +2,13 @@
 A device talks to the relay's *main port* over UDP. Numbers are big-endian, and sizes are in bytes.
 A datagram that's malformed or wrongly signed gets no reply.
 
+An *endpoint* is 18 bytes: an IPv6 address, or an IPv4 one as ::ffff:a.b.c.d, and then a port.
+
 ## Keys
 `HMAC` is HMAC-SHA-256, and `+` joins bytes.
 
     device key  = HMAC(SHA-256(RELAY_SECRET), "device" + name)
+    session key = HMAC(device key, "session" + nonce + salt)
 
 The app's own server knows the secret, and gives each device its name (1 to 64 bytes) and its key.
 
@@ -24,3 +27,18 @@ signed with the same key.
 | Kind | Reply | Body |
 |-|-|-|
 | 0x90 | challenge | cookie (24), which is good for 10 seconds from the address that it was sent to |
+| 0x91 | allocated | the relay address (endpoint), salt (16) |
+| 0x93 | refused | code (1) |
+
+| Code | Why a request was refused |
+|-|-|
+| 1 | The session has ended |
+| 2 | The relay has no free address |
+| 3 | The device has 32 addresses, counting those that are resting |
+
+## Getting an address
+Send `allocate`, signed with the device key. Its port is 0, its number is a random *nonce*, and its
+cookie is zeros. The reply is a challenge, so send it again with that cookie. It's safe to repeat:
+the same nonce gets the same address.
+
+A session lasts 10 minutes. When it ends, its address rests for 5 minutes before it's given out again.

@@ -1,5 +1,6 @@
 // A device's side of the protocol, for tests. It's written from PROTOCOL.md, and uses none of the
 // relay's code.
+import addr { Endpoint }
 import sha256
 
 pub const secret = "a secret for the tests"
@@ -19,7 +20,12 @@ pub fn allocate_request(name: Str, nonce: u64, cookie: [u8]) -> List<u8> {
   signed(device_key(name), 0x10, 0, nonce, concat([cookie, [u8(name.size)], name]))
 }
 
-pub type Answer = silence | challenge(List<u8>)
+pub fn read_endpoint(bytes: [u8]) -> Endpoint {
+  address = addr.from_bytes(bytes[..16]) else panic("16 bytes are an address")
+  Endpoint { address: address.unmapped(), port: bytes.be16(16) else panic("no port") }
+}
+
+pub type Answer = silence | challenge(List<u8>) | allocated(Endpoint, salt: List<u8>) | refused(u8)
 
 // Checks that a reply is signed and belongs to the request, and says what it means.
 pub fn read_reply(key: [u8], request: [u8], reply: [u8]) -> Answer {
@@ -30,6 +36,8 @@ pub fn read_reply(key: [u8], request: [u8], reply: [u8]) -> Answer {
   body = reply[11..end]
   match reply[0] {
     0x90 => :challenge(copy body)
+    0x91 => :allocated(read_endpoint(body), copy body[18..])
+    0x93 => :refused(body[0])
     else => panic("an unknown kind of reply")
   }
 }

@@ -1,19 +1,44 @@
 // A UDP relay that gives callers temporary addresses, admits only the peers that they invite, and
 // follows them from one network to another.
+import addr
 import cli
 import io
 import net
 import serving
 import settings
 import tasks
+import ./addresses { Addresses }
 import ./relay { Relay }
 import ./server { Hub }
 
 const min_secret_size = 16
 
+type RelayPort = u16 where it >= 1
+
 data Options is cli.Cli {
-  host: net.Host,         // the address to listen on
+  host: net.Host,  // the address to listen on
   port: net.Port = 7400,  // where devices send their requests and their data
+  first_port: RelayPort = 20_000,  // the first port to give out as a relay address
+  last_port: RelayPort = 20_499,  // the last one
+  public: addr.Addr?,  // the IP address at which peers reach this machine, if it isn't --host
+}
+
+fn read_addresses(options: Options) -> Addresses {
+  Options { first_port, last_port, .. } = options
+  if last_port < first_port {
+    fail cli.invalid("relay", "--last-port is below --first-port")
+  }
+
+  if first_port <= options.port.number() <= last_port {
+    fail cli.invalid("relay", "--port is one of the relay addresses")
+  }
+
+  host = (options.public else addr.parse(options.host)).map(given => given.unmapped())
+  if host is some(public) and public.scope() is not :unspecified {
+    return Addresses { host: public, first_port, count: Int(last_port) - first_port + 1 }
+  }
+
+  fail cli.invalid("relay", "pass --public, with the IP address at which peers reach this machine")
 }
 
 fn read_secret() -> settings.Secret {
@@ -27,11 +52,12 @@ fn read_secret() -> settings.Secret {
 // The exit code is 2 for a bad option, and 1 for any other failure.
 fn main() -> u8 {
   options = cli.read<Options>("relay")
+  addresses = read_addresses(options)
   secret = read_secret()
   _serving = serving.begin()
   socket = net.listen_udp(options.host, options.port)
   Console.line("listening on {options.host}:{options.port}")
-  with Hub = Relay(secret.expose(), Random.bytes(32), Clock.monotonic()) {
+  with Hub = Relay(addresses, secret.expose(), Random.bytes(32), Clock.monotonic()) {
     was_told_to_stop = tasks.cancel_when(
       () => {
         server.serve(socket)

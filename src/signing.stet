@@ -1,5 +1,5 @@
-// Keys, and the tags that they put on messages. The operator's secret gives each device a key. No
-// key is ever sent over the network.
+// Keys, and the tags that they put on messages. The operator's secret gives each device a key,
+// and that gives each session one. No key is ever sent over the network.
 import arrays
 import sha256
 
@@ -12,6 +12,10 @@ pub fn SigningKey.of_secret(secret: [u8]) -> SigningKey {
 }
 
 pub fn SigningKey.for_device(self, name: [u8]) -> SigningKey { @derive("device", name) }
+
+pub fn SigningKey.for_session(self, nonce: u64, salt: [u8]) -> SigningKey {
+  @derive("session", concat([nonce.be_bytes(), salt]))
+}
 
 fn SigningKey.derive(self, purpose: Str, subject: [u8]) -> SigningKey {
   SigningKey { bytes: sha256.hmac_bytes(@bytes, concat([purpose, subject])) }

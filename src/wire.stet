@@ -1,4 +1,5 @@
 // The protocol's datagrams as bytes. PROTOCOL.md describes them.
+import addr { Endpoint }
 import cursor { Cursor }
 import ./signing { SigningKey, tag_size }
 
@@ -7,10 +8,10 @@ pub const max_datagram_size = 65_536
 // A request is padded to this size, so that there's room to answer it at an unconfirmed address.
 pub const min_request_size = 64
 
-const header_size = 11
 const max_name_size = 64
 
 pub type Cookie = [u8; 24]
+pub type Salt = [u8; 16]
 
 // A reply repeats its request's header, so that the device can match them up.
 pub data Header { port: u16, number: u64 }
@@ -20,7 +21,13 @@ pub data Allocate { cookie: Cookie, device: List<u8> }
 // A datagram that arrived at the main port. Its signature hasn't been checked.
 pub type Message = allocate(Header, Allocate)
 
-pub type Reply = challenge(Cookie)
+pub table Refusal   | code: u8 {
+  session_ended     | 1
+  relay_full        | 2
+  too_many_sessions | 3
+}
+
+pub type Reply = challenge(Cookie) | allocated(Endpoint, Salt) | refused(Refusal)
 
 // Returns none for anything that isn't a well-formed message to the relay.
 pub fn parse(datagram: [u8]) -> Message? {
@@ -56,7 +63,11 @@ fn read_name(edit fields: Cursor) -> List<u8> {
   copy fields.bytes(size)
 }
 
-table kind_of(reply: Reply) -> u8 { :challenge(_) => 0x90 }
+table kind_of(reply: Reply) -> u8 {
+  :challenge(_)    => 0x90
+  :allocated(_, _) => 0x91
+  :refused(_)      => 0x93
+}
 
 pub fn signed_reply(key: SigningKey, header: Header, reply: Reply) -> List<u8> {
   var bytes: List<u8> = [kind_of(reply)]
@@ -64,8 +75,25 @@ pub fn signed_reply(key: SigningKey, header: Header, reply: Reply) -> List<u8> {
   bytes.put_be64(header.number)
   match reply {
     :challenge(cookie) => bytes.extend(cookie)
+    :allocated(address, salt) => {
+      put_endpoint(edit bytes, address)
+      bytes.extend(salt)
+    }
+    :refused(refusal) => bytes.push(refusal.code)
   }
 
   bytes.extend(key.tag(bytes))
   bytes
+}
+
+// An IPv4 address is written in its IPv4-mapped form.
+fn put_endpoint(edit bytes: List<u8>, endpoint: Endpoint) {
+  (high, low) = match endpoint.address {
+    :v4(number) => (u64(0), (u64(0xffff) << 32) | u64(number))
+    :v6(high, low) => (high, low)
+  }
+
+  bytes.put_be64(high)
+  bytes.put_be64(low)
+  bytes.put_be16(endpoint.port)
 }

@@ -1,0 +1,77 @@
+import addr { Endpoint }
+import ./device { Answer, allocate_request, device_key, no_cookie, read_reply }
+
+// A relay, and a clock that the test moves.
+type Bench { relay: Relay, now: MonotonicTime }
+
+fn Bench.new(count: Size = 4) -> Bench {
+  now = Clock.monotonic()
+  addresses = Addresses { host: relay_address(0).address, first_port: 20_000, count }
+  Bench { relay: Relay(addresses, device.secret, "a seed", now), now }
+}
+
+fn relay_address(slot: u16) -> Endpoint {
+  Endpoint { address: :v4(0xcb00_7101), port: 20_000 + slot }
+}
+
+fn home() -> net.Peer { net.fake_sender([192, 0, 2, 1], 5000) }
+fn cellular() -> net.Peer { net.fake_sender([198, 51, 100, 1], 6000) }
+
+fn Bench.exchange(edit self, sender: net.Peer, key: [u8], request: [u8]) -> Answer {
+  :answer(reply) = @relay.from_caller(sender, request, @now) else return :silence
+  read_reply(key, request, reply)
+}
+
+fn Bench.allocate_with(edit self, sender: net.Peer, name: Str, nonce: u64, cookie: [u8]) -> Answer {
+  @exchange(sender, device_key(name), allocate_request(name, nonce, cookie))
+}
+
+fn Bench.allocate(edit self, sender: net.Peer, name: Str, nonce: u64 = 1) -> Answer {
+  :challenge(cookie) = @allocate_with(sender, name, nonce, no_cookie) else panic("no challenge")
+  @allocate_with(sender, name, nonce, cookie)
+}
+
+test "each caller gets an address of its own, until there are none left" {
+  var bench = Bench(count: 2)
+  expect bench.allocate(home(), "ann") is :allocated(first, _) and first == relay_address(0)
+  expect bench.allocate(home(), "bo") is :allocated(second, _) and second == relay_address(1)
+  expect bench.allocate(home(), "cy") == :refused(2)
+}
+
+test "a cookie is no use from another address" {
+  var bench = Bench()
+  :challenge(cookie) = bench.allocate_with(home(), "ann", 1, no_cookie) else panic("no challenge")
+  expect bench.allocate_with(cellular(), "ann", 1, cookie) is :challenge(_)
+  expect bench.relay.sessions.all(entry => entry is none)
+}
+
+test "a repeated request gets the same session" {
+  var bench = Bench()
+  first = bench.allocate(home(), "ann")
+  bench.now += 1m
+  expect bench.allocate(home(), "ann") == first
+  expect bench.allocate(home(), "ann", nonce: 2) != first
+  bench.now += 9m
+  expect bench.allocate(home(), "ann") == :refused(1)
+}
+
+test "an address rests for five minutes after its session expires" {
+  var bench = Bench(count: 1)
+  first = bench.allocate(home(), "ann")
+  bench.now += 15m - 1ms
+  expect bench.allocate(home(), "bo") == :refused(2)
+  bench.now += 1ms
+  again = bench.allocate(home(), "ann")
+  expect again is :allocated(_, _) and again != first  // It has a new salt.
+}
+
+test "one device can't take every address" {
+  var bench = Bench(count: 40)
+  for nonce in 0..32 {
+    expect bench.allocate(home(), "ann", u64(nonce)) is :allocated(_, _)
+  }
+
+  bench.now += 11m
+  expect bench.allocate(home(), "ann", 32) == :refused(3)
+  expect bench.allocate(home(), "bo") is :allocated(_, _)
+}
