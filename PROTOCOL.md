@@ -23,11 +23,14 @@ signed with the same key.
 | Kind | Request | Body | Reply if it works |
 |-|-|-|-|
 | 0x10 | allocate | cookie (24), size of name (1), name | allocated |
+| 0x11 | renew | | done |
+| 0x12 | release | | done |
 
 | Kind | Reply | Body |
 |-|-|-|
 | 0x90 | challenge | cookie (24), which is good for 10 seconds from the address that it was sent to |
 | 0x91 | allocated | the relay address (endpoint), salt (16) |
+| 0x92 | done | |
 | 0x93 | refused | code (1) |
 
 | Code | Why a request was refused |
@@ -41,4 +44,9 @@ Send `allocate`, signed with the device key. Its port is 0, its number is a rand
 cookie is zeros. The reply is a challenge, so send it again with that cookie. It's safe to repeat:
 the same nonce gets the same address.
 
-A session lasts 10 minutes. When it ends, its address rests for 5 minutes before it's given out again.
+Every other request is signed with the session key, and its port is the relay address's. Its number
+has to be higher than any before it, starting from 1, or it's ignored. So if a reply doesn't come,
+send the request again with a new number.
+
+A session lasts 10 minutes from `allocate` or the latest `renew`, or until `release`. Its address
+then rests for 5 minutes before it's given out again.

@@ -10,3 +10,8 @@ pub fn Addresses.at(self, slot: Int) -> Endpoint {
 
   Endpoint { address: @host, port: u16(@first_port + slot) }
 }
+
+pub fn Addresses.slot_of_port(self, port: u16) -> Size? {
+  slot = Int(port) - @first_port
+  if 0 <= slot < @count { slot } else { none }
+}

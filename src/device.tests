@@ -25,7 +25,12 @@ pub fn read_endpoint(bytes: [u8]) -> Endpoint {
   Endpoint { address: address.unmapped(), port: bytes.be16(16) else panic("no port") }
 }
 
-pub type Answer = silence | challenge(List<u8>) | allocated(Endpoint, salt: List<u8>) | refused(u8)
+pub type Answer =
+  | silence
+  | challenge(List<u8>)
+  | allocated(Endpoint, salt: List<u8>)
+  | done
+  | refused(u8)
 
 // Checks that a reply is signed and belongs to the request, and says what it means.
 pub fn read_reply(key: [u8], request: [u8], reply: [u8]) -> Answer {
@@ -37,7 +42,30 @@ pub fn read_reply(key: [u8], request: [u8], reply: [u8]) -> Answer {
   match reply[0] {
     0x90 => :challenge(copy body)
     0x91 => :allocated(read_endpoint(body), copy body[18..])
+    0x92 => :done
     0x93 => :refused(body[0])
     else => panic("an unknown kind of reply")
   }
+}
+
+// A device that has a session.
+pub data Caller { address: Endpoint, key: List<u8>, number: u64 = 0 }
+
+pub fn Caller.new(name: Str, nonce: u64, answer: Answer) -> Caller {
+  :allocated(address, salt) = answer else panic("no address was given")
+  key = sha256.hmac_bytes(device_key(name), concat(["session", nonce.be_bytes(), salt]))
+  Caller { address, key: copy key[..] }
+}
+
+pub type Ask = renew | release
+
+// Builds the caller's next request.
+pub fn Caller.request(edit self, ask: Ask) -> List<u8> {
+  @number += 1
+  (kind, body): (u8, List<u8>) = match ask {
+    :renew => (0x11, [])
+    :release => (0x12, [])
+  }
+
+  signed(@key, kind, @address.port, @number, body)
 }

@@ -43,6 +43,15 @@ pub fn Relay.from_caller(
       if not key.has_signed(datagram) { return :drop }
       :answer(wire.signed_reply(key, header, @allocate(sender, key, header.number, request, now)))
     }
+    :request(header, command) => {
+      slot = @addresses.slot_of_port(header.port) else return :drop
+      edit session = @sessions[slot] else return :drop
+      if not session.key.has_signed(datagram) { return :drop }
+      match session.handle(sender, header.number, command, now) {
+        :stale | :wrong_address => :drop
+        :reply(reply) => :answer(wire.signed_reply(session.key, header, reply))
+      }
+    }
   }
 }
 

@@ -1,5 +1,5 @@
 import addr { Endpoint }
-import ./device { Answer, allocate_request, device_key, no_cookie, read_reply }
+import ./device { Answer, Ask, Caller, allocate_request, device_key, no_cookie, read_reply }
 
 // A relay, and a clock that the test moves.
 type Bench { relay: Relay, now: MonotonicTime }
@@ -29,6 +29,13 @@ fn Bench.allocate_with(edit self, sender: net.Peer, name: Str, nonce: u64, cooki
 fn Bench.allocate(edit self, sender: net.Peer, name: Str, nonce: u64 = 1) -> Answer {
   :challenge(cookie) = @allocate_with(sender, name, nonce, no_cookie) else panic("no challenge")
   @allocate_with(sender, name, nonce, cookie)
+}
+
+fn Bench.join(edit self, name: Str) -> Caller { Caller(name, 1, @allocate(home(), name)) }
+
+fn Bench.ask(edit self, edit caller: Caller, ask: Ask, sender: net.Peer = home()) -> Answer {
+  request = caller.request(ask)
+  @exchange(sender, caller.key, request)
 }
 
 test "each caller gets an address of its own, until there are none left" {
@@ -74,4 +81,40 @@ test "one device can't take every address" {
   bench.now += 11m
   expect bench.allocate(home(), "ann", 32) == :refused(3)
   expect bench.allocate(home(), "bo") is :allocated(_, _)
+}
+
+test "a session lasts ten minutes from its latest renewal" {
+  var bench = Bench(), ann = bench.join("ann")
+  for _ in 0..3 {
+    bench.now += 10m - 1ms
+    expect bench.ask(edit ann, :renew) == :done
+  }
+
+  bench.now += 10m
+  expect bench.ask(edit ann, :renew) == :refused(1)
+}
+
+test "a released session stays ended, and its address rests" {
+  var bench = Bench(count: 1), ann = bench.join("ann")
+  expect bench.ask(edit ann, :release) == :done
+  expect bench.ask(edit ann, :renew) == :refused(1)
+  bench.now += 5m - 1ms
+  expect bench.allocate(home(), "bo") == :refused(2)
+  bench.now += 1ms
+  expect bench.join("bo").address == ann.address
+  expect bench.ask(edit ann, :release) == :silence
+}
+
+test "a request that's replayed, overtaken or altered is ignored" {
+  var bench = Bench(), ann = bench.join("ann")
+  overtaken = ann.request(:release)
+  renewal = ann.request(:renew)
+  expect bench.exchange(home(), ann.key, renewal) == :done
+  expect bench.exchange(home(), ann.key, renewal) == :silence
+  expect bench.exchange(home(), ann.key, overtaken) == :silence
+
+  var altered = ann.request(:release)
+  altered[each(0..64)] ^= 1
+  expect bench.exchange(home(), ann.key, altered) == :silence
+  expect bench.ask(edit ann, :renew) == :done
 }

@@ -1,7 +1,7 @@
 // One caller's hold on a relay address.
 import net
 import ./signing { SigningKey }
-import ./wire { Salt }
+import ./wire { Command, Reply, Salt }
 
 pub const session_lifetime = 10m
 
@@ -17,6 +17,7 @@ pub type Session {
   pub readonly key: SigningKey,
   pub readonly path: net.Peer,  // the caller's confirmed address
   pub readonly expires: MonotonicTime,
+  pub readonly last_number: u64 = 0,  // of the requests that have been accepted
 }
 
 pub fn Session.new(
@@ -33,3 +34,29 @@ pub fn Session.is_live(self, now: MonotonicTime) -> Bool { now < @expires }
 
 // A session holds its address while it's live, and then while the address rests.
 pub fn Session.holds_address(self, now: MonotonicTime) -> Bool { now < @expires + address_rest }
+
+pub type Verdict = stale | wrong_address | reply(Reply)
+
+// Handles a request whose signature has been checked.
+pub fn Session.handle(
+  edit self,
+  sender: net.Peer,
+  number: u64,
+  command: Command,
+  now: MonotonicTime,
+) -> Verdict {
+  if number <= @last_number { return :stale }
+  if not @is_live(now) { return :reply(:refused(:session_ended)) }
+  if sender != @path { return :wrong_address }
+  @last_number = number
+  :reply(@obey(command, now))
+}
+
+fn Session.obey(edit self, command: Command, now: MonotonicTime) -> Reply {
+  match command {
+    :renew => @expires = now + session_lifetime
+    :release => @expires = now
+  }
+
+  :done
+}

@@ -18,8 +18,11 @@ pub data Header { port: u16, number: u64 }
 
 pub data Allocate { cookie: Cookie, device: List<u8> }
 
+// What a caller can ask of its session.
+pub type Command = renew | release
+
 // A datagram that arrived at the main port. Its signature hasn't been checked.
-pub type Message = allocate(Header, Allocate)
+pub type Message = allocate(Header, Allocate) | request(Header, Command)
 
 pub table Refusal   | code: u8 {
   session_ended     | 1
@@ -27,7 +30,7 @@ pub table Refusal   | code: u8 {
   too_many_sessions | 3
 }
 
-pub type Reply = challenge(Cookie) | allocated(Endpoint, Salt) | refused(Refusal)
+pub type Reply = challenge(Cookie) | allocated(Endpoint, Salt) | done | refused(Refusal)
 
 // Returns none for anything that isn't a well-formed message to the relay.
 pub fn parse(datagram: [u8]) -> Message? {
@@ -47,6 +50,8 @@ fn read_request(edit fields: Cursor) -> Message {
       cookie: read_cookie(edit fields),
       device: read_name(edit fields),
     })
+    0x11 => :request(header, :renew)
+    0x12 => :request(header, :release)
     else => fail Malformed {}
   }
 }
@@ -66,6 +71,7 @@ fn read_name(edit fields: Cursor) -> List<u8> {
 table kind_of(reply: Reply) -> u8 {
   :challenge(_)    => 0x90
   :allocated(_, _) => 0x91
+  :done            => 0x92
   :refused(_)      => 0x93
 }
 
@@ -79,6 +85,7 @@ pub fn signed_reply(key: SigningKey, header: Header, reply: Reply) -> List<u8> {
       put_endpoint(edit bytes, address)
       bytes.extend(salt)
     }
+    :done => {}
     :refused(refusal) => bytes.push(refusal.code)
   }
 
