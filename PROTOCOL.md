@@ -25,6 +25,7 @@ signed with the same key.
 | 0x10 | allocate | cookie (24), size of name (1), name | allocated |
 | 0x11 | renew | | done |
 | 0x12 | release | | done |
+| 0x13 | invite | count (1), that many endpoints | done |
 
 | Kind | Reply | Body |
 |-|-|-|
@@ -38,6 +39,7 @@ signed with the same key.
 | 1 | The session has ended |
 | 2 | The relay has no free address |
 | 3 | The device has 32 addresses, counting those that are resting |
+| 4 | The session would have more than 64 invited peers, so none was invited or renewed |
 
 ## Getting an address
 Send `allocate`, signed with the device key. Its port is 0, its number is a random *nonce*, and its
@@ -50,3 +52,16 @@ send the request again with a new number.
 
 A session lasts 10 minutes from `allocate` or the latest `renew`, or until `release`. Its address
 then rests for 5 minutes before it's given out again.
+
+## Peers and data
+A peer sends and receives plain UDP at the relay address. An invitation is for one host and port,
+and lasts 5 minutes from the latest `invite` that lists it. Traffic renews nothing. The relay sends
+a peer nothing until a packet has come from it under that invitation.
+
+Between the device and the main port, each packet has a header. Its port is the relay address's.
+
+    to a peer     0x20 | port (2) | peer (endpoint) | payload
+    from a peer   0xa0 | port (2) | peer (endpoint) | payload
+
+A payload has 0 to 65,486 bytes. Data isn't signed or encrypted, so use SRTP or the like inside it.
+The relay only takes it from the session's confirmed address.

@@ -20,6 +20,16 @@ pub fn allocate_request(name: Str, nonce: u64, cookie: [u8]) -> List<u8> {
   signed(device_key(name), 0x10, 0, nonce, concat([cookie, [u8(name.size)], name]))
 }
 
+pub fn endpoint_bytes(endpoint: Endpoint) -> List<u8> {
+  prefix: [u8] = if endpoint.address is :v4(_) {
+    [0, 0, 0, 0, 0, 0, 0, 0, 0, 0, 0xff, 0xff]
+  } else {
+    []
+  }
+
+  concat([prefix, endpoint.address.bytes(), endpoint.port.be_bytes()])
+}
+
 pub fn read_endpoint(bytes: [u8]) -> Endpoint {
   address = addr.from_bytes(bytes[..16]) else panic("16 bytes are an address")
   Endpoint { address: address.unmapped(), port: bytes.be16(16) else panic("no port") }
@@ -57,7 +67,7 @@ pub fn Caller.new(name: Str, nonce: u64, answer: Answer) -> Caller {
   Caller { address, key: copy key[..] }
 }
 
-pub type Ask = renew | release
+pub type Ask = renew | release | invite(List<Endpoint>)
 
 // Builds the caller's next request.
 pub fn Caller.request(edit self, ask: Ask) -> List<u8> {
@@ -65,7 +75,17 @@ pub fn Caller.request(edit self, ask: Ask) -> List<u8> {
   (kind, body): (u8, List<u8>) = match ask {
     :renew => (0x11, [])
     :release => (0x12, [])
+    :invite(peers) => (0x13, concat([[u8(peers.size)], peers.flat_map(endpoint_bytes)]))
   }
 
   signed(@key, kind, @address.port, @number, body)
+}
+
+// The next two are what the caller sends to a peer, and what it gets from one.
+pub fn Caller.data_to(self, peer: Endpoint, payload: [u8]) -> List<u8> {
+  concat([[0x20], @address.port.be_bytes(), endpoint_bytes(peer), payload])
+}
+
+pub fn Caller.data_from(self, peer: Endpoint, payload: [u8]) -> List<u8> {
+  concat([[0xa0], @address.port.be_bytes(), endpoint_bytes(peer), payload])
 }

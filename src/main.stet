@@ -9,7 +9,7 @@ import settings
 import tasks
 import ./addresses { Addresses }
 import ./relay { Relay }
-import ./server { Hub }
+import ./server { Hub, Sockets }
 
 const min_secret_size = 16
 
@@ -55,12 +55,12 @@ fn main() -> u8 {
   addresses = read_addresses(options)
   secret = read_secret()
   _serving = serving.begin()
-  socket = net.listen_udp(options.host, options.port)
+  sockets = Sockets.open(options.host, options.port, addresses)
   Console.line("listening on {options.host}:{options.port}")
   with Hub = Relay(addresses, secret.expose(), Random.bytes(32), Clock.monotonic()) {
     was_told_to_stop = tasks.cancel_when(
       () => {
-        server.serve(socket)
+        sockets.serve()
         tasks.is_canceled()
       },
       () => { _ = Signal.wait_for_term() },

@@ -1,6 +1,9 @@
 // These tests run the real main on a simulated network and clock.
-import server/scenarios { checkpoint, send_sigterm, udp_connect_to, write_bytes }
-import ./device { allocate_request, device_key, no_cookie, read_reply, secret, signed }
+import addr { Endpoint }
+import server/scenarios { checkpoint, send_sigterm, udp_connect_to, udp_listen_at, write_bytes }
+import ./device {
+  Answer, Ask, Caller, allocate_request, device_key, no_cookie, read_reply, secret, signed,
+}
 
 with scenarios
 
@@ -9,7 +12,15 @@ const main_port: net.Port = 8090
 fn with_server(scene: fn()) {
   scenarios.run(
     main,
-    settings: ["RELAY_SECRET={secret}", "--host", "127.0.0.1", "--port", "8090"],
+    settings: [
+      "RELAY_SECRET={secret}",
+      "--host",
+      "127.0.0.1",
+      "--port",
+      "8090",
+      "--last-port",
+      "20003",
+    ],
     scene,
   )
 }
@@ -18,6 +29,50 @@ fn with_server(scene: fn()) {
 fn send(socket: Str, bytes: [u8], port: net.Port = main_port) -> List<u8> {
   udp_connect_to(socket, port)
   write_bytes(socket, bytes, 100ms).bytes()
+}
+
+fn receive(socket: Str) -> List<u8> { write_bytes(socket, [], 100ms).bytes() }
+
+fn exchange(socket: Str, key: [u8], request: [u8]) -> Answer {
+  read_reply(key, request, send(socket, request))
+}
+
+fn ask(socket: Str, edit caller: Caller, what: Ask) -> Answer {
+  request = caller.request(what)
+  exchange(socket, caller.key, request)
+}
+
+// Gets a session for the device, from a socket of the same name.
+fn join(name: Str) -> Caller {
+  key = device_key(name)
+  :challenge(cookie) =
+    exchange(name, key, allocate_request(name, 1, no_cookie)) else panic("no challenge")
+  Caller(name, 1, exchange(name, key, allocate_request(name, 1, cookie)))
+}
+
+fn open_peer(socket: Str, port: u16) -> Endpoint {
+  udp_listen_at(socket, net.Port(port))
+  Endpoint { address: :v4(0x7f00_0001), port }
+}
+
+fn peer_sends(socket: Str, to: Caller, payload: Str) {
+  expect send(socket, payload, net.Port(to.address.port)).is_empty()
+}
+
+test "a caller and its peer talk through the relay address, and a stranger can't" {
+  with_server(() => {
+    var ann = join("ann")
+    friend = open_peer("friend", 7001)
+    expect ask("ann", edit ann, :invite([friend])) == :done
+
+    peer_sends("stranger", ann, "psst")
+    peer_sends("friend", ann, "hello")
+    expect receive("ann") == ann.data_from(friend, "hello")
+
+    expect send("ann", ann.data_to(friend, "hi")).is_empty()
+    arrived = write_bytes("friend", [], 100ms)
+    expect arrived.bytes() == "hi" and arrived.header("from") == "{ann.address}"
+  })
 }
 
 test "a request for an address is challenged, in fewer bytes than it had" {

@@ -1,11 +1,13 @@
 // The relay's state, and what it does about each datagram. Nothing here touches the network.
+import addr { Endpoint }
 import arrays
 import net
 import ./addresses { Addresses }
 import ./cookies { Cookies }
 import ./session { Origin, Session }
 import ./signing { SigningKey }
-import ./wire { Allocate, Header, Reply }
+import ./traffic { Reason }
+import ./wire { Allocate, Command, Header, Reply }
 
 // This counts resting addresses too, or one device could use them all up by ending its sessions.
 const max_addresses_per_device = 32
@@ -18,8 +20,10 @@ pub type Relay {
 } where sessions.size == addresses.count
 
 pub type Action =
-  | drop
-  | answer(List<u8>)  // to the datagram's sender
+  | drop(Reason)
+  | answer(List<u8>)                                        // to the datagram's sender
+  | to_peer(slot: Size, peer: net.Peer, payload: List<u8>)  // from that slot's relay address
+  | to_caller(path: net.Peer, frame: List<u8>)
 
 pub fn Relay.new(addresses: Addresses, secret: [u8], seed: [u8], now: MonotonicTime) -> Relay {
   Relay {
@@ -37,21 +41,81 @@ pub fn Relay.from_caller(
   datagram: [u8],
   now: MonotonicTime,
 ) -> Action {
-  match wire.parse(datagram) else return :drop {
+  match wire.parse(datagram) else return :drop(:malformed) {
     :allocate(header, request) => {
       key = @secret.for_device(request.device)
-      if not key.has_signed(datagram) { return :drop }
+      if not key.has_signed(datagram) { return :drop(:bad_signature) }
       :answer(wire.signed_reply(key, header, @allocate(sender, key, header.number, request, now)))
     }
-    :request(header, command) => {
-      slot = @addresses.slot_of_port(header.port) else return :drop
-      edit session = @sessions[slot] else return :drop
-      if not session.key.has_signed(datagram) { return :drop }
-      match session.handle(sender, header.number, command, now) {
-        :stale | :wrong_address => :drop
-        :reply(reply) => :answer(wire.signed_reply(session.key, header, reply))
-      }
-    }
+    :request(header, command) => @handle_request(sender, datagram, header, command, now)
+    :data(port, peer, payload) => @route_to_peer(sender, port, peer, payload, now)
+  }
+}
+
+// Handles a datagram that arrived at a relay address.
+pub fn Relay.from_peer(
+  edit self,
+  slot: Int,
+  sender: net.Peer,
+  payload: [u8],
+  now: MonotonicTime,
+) -> Action {
+  peer = sender.endpoint() else panic("a UDP datagram has a sender")
+  action = @route_to_caller(slot, peer, payload, now)
+  if action is :to_caller(_, _) and edit @sessions[slot] is some(session) {
+    session.note_packet_from(sender)
+  }
+
+  action
+}
+
+fn Relay.route_to_caller(
+  self,
+  slot: Int,
+  peer: Endpoint,
+  payload: [u8],
+  now: MonotonicTime,
+) -> Action {
+  session = @sessions[slot] else return :drop(:no_session)
+  if not session.is_live(now) { return :drop(:no_session) }
+  if not session.invitations.admits(peer, now) { return :drop(:not_invited) }
+  if payload.size > wire.max_payload_size { return :drop(:too_large) }
+  :to_caller(session.path, wire.data_frame(@addresses.at(slot).port, peer, payload))
+}
+
+fn Relay.route_to_peer(
+  self,
+  sender: net.Peer,
+  port: u16,
+  peer: Endpoint,
+  payload: [u8],
+  now: MonotonicTime,
+) -> Action {
+  slot = @addresses.slot_of_port(port) else return :drop(:no_session)
+  session = @sessions[slot] else return :drop(:no_session)
+  if not session.is_live(now) { return :drop(:no_session) }
+  if sender != session.path { return :drop(:wrong_address) }
+  if not session.invitations.admits(peer, now) { return :drop(:not_invited) }
+  if payload.size > wire.max_payload_size { return :drop(:too_large) }
+  route = session.invitations.route_to(peer) else return :drop(:peer_not_heard)
+  :to_peer(slot, route, copy payload)
+}
+
+fn Relay.handle_request(
+  edit self,
+  sender: net.Peer,
+  datagram: [u8],
+  header: Header,
+  command: Command,
+  now: MonotonicTime,
+) -> Action {
+  slot = @addresses.slot_of_port(header.port) else return :drop(:no_session)
+  edit session = @sessions[slot] else return :drop(:no_session)
+  if not session.key.has_signed(datagram) { return :drop(:bad_signature) }
+  match session.handle(sender, header.number, command, now) {
+    :stale => :drop(:stale_request)
+    :wrong_address => :drop(:wrong_address)
+    :reply(reply) => :answer(wire.signed_reply(session.key, header, reply))
   }
 }
 

@@ -17,6 +17,17 @@ fn relay_address(slot: u16) -> Endpoint {
 fn home() -> net.Peer { net.fake_sender([192, 0, 2, 1], 5000) }
 fn cellular() -> net.Peer { net.fake_sender([198, 51, 100, 1], 6000) }
 
+fn peer(port: u16) -> net.Peer { net.fake_sender([198, 51, 100, 7], port) }
+fn peer_address(port: u16) -> Endpoint { Endpoint { address: :v4(0xc633_6407), port } }
+
+fn Bench.send(edit self, frame: [u8], sender: net.Peer = home()) -> Action {
+  @relay.from_caller(sender, frame, @now)
+}
+
+fn Bench.peer_sends(edit self, sender: net.Peer, to: Caller, payload: [u8] = "hi") -> Action {
+  @relay.from_peer(to.address.port - 20_000, sender, payload, @now)
+}
+
 fn Bench.exchange(edit self, sender: net.Peer, key: [u8], request: [u8]) -> Answer {
   :answer(reply) = @relay.from_caller(sender, request, @now) else return :silence
   read_reply(key, request, reply)
@@ -117,4 +128,68 @@ test "a request that's replayed, overtaken or altered is ignored" {
   altered[each(0..64)] ^= 1
   expect bench.exchange(home(), ann.key, altered) == :silence
   expect bench.ask(edit ann, :renew) == :done
+}
+
+test "only an invited host and port gets through, in either direction" {
+  var bench = Bench(), ann = bench.join("ann"), bo = bench.join("bo")
+  expect bench.peer_sends(peer(1), ann) == :drop(:not_invited)
+  expect bench.ask(edit ann, :invite([peer_address(1)])) == :done
+  expect bench.peer_sends(peer(1), ann) == :to_caller(home(), ann.data_from(peer_address(1), "hi"))
+  expect bench.send(ann.data_to(peer_address(1), "yo")) == :to_peer(0, peer(1), ['y', 'o'])
+
+  expect bench.peer_sends(peer(2), ann) == :drop(:not_invited)
+  expect bench.peer_sends(net.fake_sender([198, 51, 100, 8], 1), ann) == :drop(:not_invited)
+  expect bench.peer_sends(peer(1), bo) == :drop(:not_invited)
+  expect bench.send(ann.data_to(peer_address(2), "yo")) == :drop(:not_invited)
+}
+
+test "an IPv6 peer can be invited" {
+  var bench = Bench(), ann = bench.join("ann")
+  address = addr.parse_endpoint("[2001:db8::7]:9") else panic("it's an endpoint")
+  expect bench.ask(edit ann, :invite([address])) == :done
+  expect bench.peer_sends(net.fake_sender(address.address.bytes(), 9), ann)
+    == :to_caller(home(), ann.data_from(address, "hi"))
+}
+
+test "a peer is sent nothing until it has spoken under its invitation" {
+  var bench = Bench(), ann = bench.join("ann")
+  _ = bench.peer_sends(peer(1), ann)
+  _ = bench.ask(edit ann, :invite([peer_address(1)]))
+  expect bench.send(ann.data_to(peer_address(1), "yo")) == :drop(:peer_not_heard)
+}
+
+test "an invitation lasts five minutes from its renewal, and traffic doesn't renew it" {
+  var bench = Bench(), ann = bench.join("ann")
+  _ = bench.ask(edit ann, :invite([peer_address(1), peer_address(2)]))
+  _ = bench.peer_sends(peer(2), ann)
+  bench.now += 5m - 1ms
+  _ = bench.ask(edit ann, :invite([peer_address(2)]))
+  expect bench.peer_sends(peer(1), ann) is :to_caller(_, _)
+
+  bench.now += 1ms
+  expect bench.peer_sends(peer(1), ann) == :drop(:not_invited)
+  expect bench.send(ann.data_to(peer_address(1), "yo")) == :drop(:not_invited)
+  expect bench.send(ann.data_to(peer_address(2), "yo")) is :to_peer(_, _, _)
+
+  _ = bench.ask(edit ann, :release)
+  expect bench.peer_sends(peer(2), ann) == :drop(:no_session)
+}
+
+test "a list that would make more than 64 invitations invites nobody" {
+  var bench = Bench(), ann = bench.join("ann")
+  expect bench.ask(edit ann, :invite(List.filled_by(63, i => peer_address(u16(i))))) == :done
+  expect bench.ask(edit ann, :invite([peer_address(100), peer_address(101)])) == :refused(4)
+  expect bench.peer_sends(peer(100), ann) == :drop(:not_invited)
+  expect bench.ask(edit ann, :invite([peer_address(0), peer_address(100)])) == :done
+  bench.now += 5m
+  expect bench.ask(edit ann, :invite([peer_address(101)])) == :done
+}
+
+test "a payload may be empty, or as large as fits with its header" {
+  var bench = Bench(), ann = bench.join("ann")
+  _ = bench.ask(edit ann, :invite([peer_address(1)]))
+  expect bench.peer_sends(peer(1), ann, []) is :to_caller(_, _)
+  expect bench.peer_sends(peer(1), ann, "x".repeat(65_486)) is :to_caller(_, frame)
+    and frame.size == 65_507
+  expect bench.peer_sends(peer(1), ann, "x".repeat(65_487)) == :drop(:too_large)
 }

@@ -1,18 +1,49 @@
 // Moves datagrams between the sockets and the relay's rules.
 import net
-import ./relay { Relay }
+import tasks
+import ./addresses { Addresses }
+import ./relay { Action, Relay }
 import ./wire
 
-pub shared port Hub = Relay { from_caller }
+pub shared port Hub = Relay { from_caller, from_peer }
 
-// Returns when it's canceled, or when the socket fails.
-pub fn serve(socket: net.Socket) {
-  receive_each(socket, (sender, datagram) => {
-    match Hub.from_caller(sender, datagram, Clock.monotonic()) {
-      :drop => {}
-      :answer(bytes) => _ = Udp.reply(socket, sender, bytes)
-    }
-  })
+pub type Sockets { main: net.Socket, by_slot: List<net.Socket> }
+
+// Opens every relay address at the start, so that a port that's taken fails the start and not a
+// call.
+pub fn Sockets.open(host: net.Host, port: net.Port, addresses: Addresses) -> Sockets {
+  main = net.listen_udp(host, port)
+  var by_slot = List<net.Socket>()
+  for slot in 0..addresses.count {
+    by_slot.push(net.listen_udp(host, net.Port(addresses.at(slot).port)))
+  }
+
+  Sockets { main, by_slot }
+}
+
+// Returns when it's canceled, or when any socket fails.
+pub fn Sockets.serve(self) {
+  tasks.cancel_when(
+    () => receive_each(@main, (sender, datagram) => {
+      @perform(sender, Hub.from_caller(sender, datagram, Clock.monotonic()))
+    }),
+    () => tasks.each_index(@by_slot.size, slot => {
+      receive_each(@by_slot[slot], (sender, datagram) => {
+        @perform(sender, Hub.from_peer(slot, sender, datagram, Clock.monotonic()))
+      })
+
+      tasks.cancel_siblings()
+    }),
+  )
+}
+
+fn Sockets.perform(self, sender: net.Peer, action: Action) {
+  match action {
+    :drop(_) => {}
+    :answer(reply) => _ = Udp.reply(@main, sender, reply)
+    :to_peer(slot, peer, payload) => _ = Udp.reply(@by_slot[slot], peer, payload)
+    :to_caller(path, frame) => _ = Udp.reply(@main, path, frame)
+  }
 }
 
 fn receive_each(socket: net.Socket, handle: fn(net.Peer, [u8])) {

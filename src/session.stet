@@ -1,5 +1,6 @@
 // One caller's hold on a relay address.
 import net
+import ./invitations { Invitations }
 import ./signing { SigningKey }
 import ./wire { Command, Reply, Salt }
 
@@ -18,6 +19,7 @@ pub type Session {
   pub readonly path: net.Peer,  // the caller's confirmed address
   pub readonly expires: MonotonicTime,
   pub readonly last_number: u64 = 0,  // of the requests that have been accepted
+  pub readonly invitations: Invitations = Invitations(),
 }
 
 pub fn Session.new(
@@ -34,6 +36,10 @@ pub fn Session.is_live(self, now: MonotonicTime) -> Bool { now < @expires }
 
 // A session holds its address while it's live, and then while the address rests.
 pub fn Session.holds_address(self, now: MonotonicTime) -> Bool { now < @expires + address_rest }
+
+pub fn Session.note_packet_from(edit self, sender: net.Peer) {
+  @invitations.note_packet_from(sender)
+}
 
 pub type Verdict = stale | wrong_address | reply(Reply)
 
@@ -56,6 +62,7 @@ fn Session.obey(edit self, command: Command, now: MonotonicTime) -> Reply {
   match command {
     :renew => @expires = now + session_lifetime
     :release => @expires = now
+    :invite(peers) => if not @invitations.invite(peers, now) { return :refused(:too_many_peers) }
   }
 
   :done

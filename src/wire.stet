@@ -1,9 +1,12 @@
 // The protocol's datagrams as bytes. PROTOCOL.md describes them.
-import addr { Endpoint }
+import addr { Addr, Endpoint }
 import cursor { Cursor }
 import ./signing { SigningKey, tag_size }
 
 pub const max_datagram_size = 65_536
+
+// The most that fits in an IPv4 datagram after the longer of the two data headers.
+pub const max_payload_size = 65_507 - 21
 
 // A request is padded to this size, so that there's room to answer it at an unconfirmed address.
 pub const min_request_size = 64
@@ -19,28 +22,48 @@ pub data Header { port: u16, number: u64 }
 pub data Allocate { cookie: Cookie, device: List<u8> }
 
 // What a caller can ask of its session.
-pub type Command = renew | release
+pub type Command = renew | release | invite(List<Endpoint>)
 
-// A datagram that arrived at the main port. Its signature hasn't been checked.
-pub type Message = allocate(Header, Allocate) | request(Header, Command)
+// A datagram that arrived at the main port. A request's signature hasn't been checked.
+pub type Message =
+  | allocate(Header, Allocate)
+  | request(Header, Command)
+  | data(port: u16, peer: Endpoint, payload: [u8])
 
 pub table Refusal   | code: u8 {
   session_ended     | 1
   relay_full        | 2
   too_many_sessions | 3
+  too_many_peers    | 4
 }
 
 pub type Reply = challenge(Cookie) | allocated(Endpoint, Salt) | done | refused(Refusal)
 
 // Returns none for anything that isn't a well-formed message to the relay.
 pub fn parse(datagram: [u8]) -> Message? {
-  if datagram.size < min_request_size { return none }
-  var fields = cursor.new(datagram[..datagram.size - tag_size])
-  message = read_request(edit fields) catch _ { return none }
-  if fields.rest.all(padding => padding == 0) { message } else { none }
+  var fields = cursor.new(datagram)
+  kind = try datagram.first()
+  (if kind == 0x20 { read_data(edit fields) } else { read_signed(datagram) }) catch _ {
+    return none
+  }
 }
 
 data Malformed {}
+
+fn read_data(edit fields: Cursor) -> Message {
+  _ = fields.u8()
+  port = fields.be16()
+  peer = read_endpoint(edit fields)
+  :data(port, peer, fields.rest)
+}
+
+fn read_signed(datagram: [u8]) -> Message {
+  if datagram.size < min_request_size { fail Malformed {} }
+  var fields = cursor.new(datagram[..datagram.size - tag_size])
+  message = read_request(edit fields)
+  if fields.rest.any(padding => padding != 0) { fail Malformed {} }
+  message
+}
 
 fn read_request(edit fields: Cursor) -> Message {
   kind = fields.u8()
@@ -52,6 +75,7 @@ fn read_request(edit fields: Cursor) -> Message {
     })
     0x11 => :request(header, :renew)
     0x12 => :request(header, :release)
+    0x13 => :request(header, :invite(read_peers(edit fields)))
     else => fail Malformed {}
   }
 }
@@ -66,6 +90,16 @@ fn read_name(edit fields: Cursor) -> List<u8> {
   size = fields.u8()
   if not (1 <= size <= max_name_size) { fail Malformed {} }
   copy fields.bytes(size)
+}
+
+fn read_peers(edit fields: Cursor) -> List<Endpoint> {
+  var peers = List<Endpoint>()
+  for _ in 0..fields.u8() { peers.push(read_endpoint(edit fields)) }
+  peers
+}
+
+fn read_endpoint(edit fields: Cursor) -> Endpoint {
+  Endpoint { address: Addr.v6(fields.be64(), fields.be64()).unmapped(), port: fields.be16() }
 }
 
 table kind_of(reply: Reply) -> u8 {
@@ -90,6 +124,15 @@ pub fn signed_reply(key: SigningKey, header: Header, reply: Reply) -> List<u8> {
   }
 
   bytes.extend(key.tag(bytes))
+  bytes
+}
+
+// Wraps a peer's packet for the caller whose relay address has this port.
+pub fn data_frame(port: u16, peer: Endpoint, payload: [u8]) -> List<u8> {
+  var bytes: List<u8> = [0xa0]
+  bytes.put_be16(port)
+  put_endpoint(edit bytes, peer)
+  bytes.extend(payload)
   bytes
 }
 

@@ -1,0 +1,40 @@
+// The peers that a caller allows to use its relay address.
+import addr { Endpoint }
+import net
+
+pub const invitation_lifetime = 5m
+const max_invitations = 64
+
+// `route` is set by the peer's first packet. It's the only way to send to the peer, so a caller
+// can't aim the relay at somebody who never wrote to it.
+pub data Invitation { expires: MonotonicTime, route: net.Peer? = none }
+
+pub type Invitations { pub readonly by_peer: Map<Endpoint, Invitation> = Map() }
+
+pub fn Invitations.new() -> Invitations { Invitations {} }
+
+pub fn Invitations.admits(self, peer: Endpoint, now: MonotonicTime) -> Bool {
+  @by_peer.get(peer) is some(invitation) and now < invitation.expires
+}
+
+// Invites or renews all of the peers. If that would be too many, it invites none and returns false.
+pub fn Invitations.invite(edit self, peers: [Endpoint], now: MonotonicTime) -> Bool {
+  var updated = @by_peer.filter((_, invitation) => now < invitation.expires)
+  for peer in peers {
+    updated[peer] = Invitation {
+      expires: now + invitation_lifetime,
+      route: updated.get(peer)?.route,
+    }
+  }
+
+  if updated.size > max_invitations { return false }
+  @by_peer = updated
+  true
+}
+
+pub fn Invitations.note_packet_from(edit self, sender: net.Peer) {
+  edit invitation = @by_peer.get(sender.endpoint() else return) else return
+  invitation.route = sender
+}
+
+pub fn Invitations.route_to(self, peer: Endpoint) -> net.Peer? { @by_peer.get(peer)?.route }

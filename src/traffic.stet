@@ -1,0 +1,10 @@
+// Why a datagram was dropped.
+pub type Reason =
+  | malformed
+  | bad_signature
+  | stale_request
+  | no_session
+  | wrong_address
+  | not_invited
+  | peer_not_heard
+  | too_large
