@@ -26,6 +26,7 @@ signed with the same key.
 | 0x11 | renew | | done |
 | 0x12 | release | | done |
 | 0x13 | invite | count (1), that many endpoints | done |
+| 0x14 | bind | channel (2), peer (endpoint) | done |
 
 | Kind | Reply | Body |
 |-|-|-|
@@ -40,6 +41,11 @@ signed with the same key.
 | 2 | The relay has no free address |
 | 3 | The device has 32 addresses, counting those that are resting |
 | 4 | The session would have more than 64 invited peers, so none was invited or renewed |
+| 5 | The peer isn't invited |
+| 6 | The channel is bound to another peer |
+| 7 | The channel is resting |
+| 8 | The peer has another channel |
+| 9 | The session has 256 channels, counting those that are resting |
 
 ## Getting an address
 Send `allocate`, signed with the device key. Its port is 0, its number is a random *nonce*, and its
@@ -65,3 +71,12 @@ Between the device and the main port, each packet has a header. Its port is the 
 
 A payload has 0 to 65,486 bytes. Data isn't signed or encrypted, so use SRTP or the like inside it.
 The relay only takes it from the session's confirmed address.
+
+## Channels
+`bind` gives an invited peer a number from 0x4000 to 0x7fff, for 10 minutes from the latest `bind`.
+That peer's packets then arrive with a shorter header, and the device may send with it too.
+
+    either way    channel (2) | port (2) | payload
+
+The peer's invitation still has to be renewed. When a binding expires, its number rests for 5
+minutes, during which it can only be bound to the same peer.

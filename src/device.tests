@@ -67,7 +67,7 @@ pub fn Caller.new(name: Str, nonce: u64, answer: Answer) -> Caller {
   Caller { address, key: copy key[..] }
 }
 
-pub type Ask = renew | release | invite(List<Endpoint>)
+pub type Ask = renew | release | invite(List<Endpoint>) | bind(u16, Endpoint)
 
 // Builds the caller's next request.
 pub fn Caller.request(edit self, ask: Ask) -> List<u8> {
@@ -76,6 +76,7 @@ pub fn Caller.request(edit self, ask: Ask) -> List<u8> {
     :renew => (0x11, [])
     :release => (0x12, [])
     :invite(peers) => (0x13, concat([[u8(peers.size)], peers.flat_map(endpoint_bytes)]))
+    :bind(channel, peer) => (0x14, concat([channel.be_bytes(), endpoint_bytes(peer)]))
   }
 
   signed(@key, kind, @address.port, @number, body)
@@ -88,4 +89,9 @@ pub fn Caller.data_to(self, peer: Endpoint, payload: [u8]) -> List<u8> {
 
 pub fn Caller.data_from(self, peer: Endpoint, payload: [u8]) -> List<u8> {
   concat([[0xa0], @address.port.be_bytes(), endpoint_bytes(peer), payload])
+}
+
+// A channel's packets look the same in both directions.
+pub fn Caller.on_channel(self, channel: u16, payload: [u8]) -> List<u8> {
+  concat([channel.be_bytes(), @address.port.be_bytes(), payload])
 }

@@ -7,7 +7,7 @@ import ./cookies { Cookies }
 import ./session { Origin, Session }
 import ./signing { SigningKey }
 import ./traffic { Reason }
-import ./wire { Allocate, Command, Header, Reply }
+import ./wire { Allocate, Command, Header, PeerName, Reply }
 
 // This counts resting addresses too, or one device could use them all up by ending its sessions.
 const max_addresses_per_device = 32
@@ -80,14 +80,17 @@ fn Relay.route_to_caller(
   if not session.is_live(now) { return :drop(:no_session) }
   if not session.invitations.admits(peer, now) { return :drop(:not_invited) }
   if payload.size > wire.max_payload_size { return :drop(:too_large) }
-  :to_caller(session.path, wire.data_frame(@addresses.at(slot).port, peer, payload))
+  :to_caller(
+    session.path,
+    wire.data_frame(@addresses.at(slot).port, session.name_of(peer, now), payload),
+  )
 }
 
 fn Relay.route_to_peer(
   self,
   sender: net.Peer,
   port: u16,
-  peer: Endpoint,
+  name: PeerName,
   payload: [u8],
   now: MonotonicTime,
 ) -> Action {
@@ -95,6 +98,7 @@ fn Relay.route_to_peer(
   session = @sessions[slot] else return :drop(:no_session)
   if not session.is_live(now) { return :drop(:no_session) }
   if sender != session.path { return :drop(:wrong_address) }
+  peer = session.peer_named(name, now) else return :drop(:unbound_channel)
   if not session.invitations.admits(peer, now) { return :drop(:not_invited) }
   if payload.size > wire.max_payload_size { return :drop(:too_large) }
   route = session.invitations.route_to(peer) else return :drop(:peer_not_heard)

@@ -193,3 +193,37 @@ test "a payload may be empty, or as large as fits with its header" {
     and frame.size == 65_507
   expect bench.peer_sends(peer(1), ann, "x".repeat(65_487)) == :drop(:too_large)
 }
+
+test "a channel shortens the header to four bytes, until it expires" {
+  var bench = Bench(), ann = bench.join("ann")
+  _ = bench.ask(edit ann, :invite([peer_address(1)]))
+  expect bench.ask(edit ann, :bind(0x4001, peer_address(1))) == :done
+  expect bench.peer_sends(peer(1), ann) == :to_caller(home(), [0x40, 1, 0x4e, 0x20, 'h', 'i'])
+  expect bench.send(ann.on_channel(0x4001, "yo")) == :to_peer(0, peer(1), ['y', 'o'])
+  expect bench.send(ann.on_channel(0x4002, "yo")) == :drop(:unbound_channel)
+
+  bench.now += 9m
+  _ = bench.ask(edit ann, :renew)
+  _ = bench.ask(edit ann, :invite([peer_address(1), peer_address(2)]))
+  bench.now += 1m
+  expect bench.peer_sends(peer(1), ann) == :to_caller(home(), ann.data_from(peer_address(1), "hi"))
+  expect bench.send(ann.on_channel(0x4001, "yo")) == :drop(:unbound_channel)
+  expect bench.ask(edit ann, :bind(0x4001, peer_address(2))) == :refused(7)
+}
+
+test "a channel is no substitute for an invitation" {
+  var bench = Bench(), ann = bench.join("ann")
+  expect bench.ask(edit ann, :bind(0x4001, peer_address(1))) == :refused(5)
+  _ = bench.ask(edit ann, :invite([peer_address(1)]))
+  _ = bench.ask(edit ann, :bind(0x4001, peer_address(1)))
+  _ = bench.peer_sends(peer(1), ann)
+  bench.now += 5m
+  expect bench.peer_sends(peer(1), ann) == :drop(:not_invited)
+  expect bench.send(ann.on_channel(0x4001, "yo")) == :drop(:not_invited)
+}
+
+test "a number outside the channels' range is malformed" {
+  var bench = Bench(), ann = bench.join("ann")
+  request = ann.request(:bind(each(u16(0x3fff), 0x8000), peer_address(1)))
+  expect bench.send(request) == :drop(:malformed)
+}

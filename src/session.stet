@@ -1,8 +1,10 @@
 // One caller's hold on a relay address.
+import addr { Endpoint }
 import net
+import ./channels { Channels }
 import ./invitations { Invitations }
 import ./signing { SigningKey }
-import ./wire { Command, Reply, Salt }
+import ./wire { Command, PeerName, Reply, Salt }
 
 pub const session_lifetime = 10m
 
@@ -20,6 +22,7 @@ pub type Session {
   pub readonly expires: MonotonicTime,
   pub readonly last_number: u64 = 0,  // of the requests that have been accepted
   pub readonly invitations: Invitations = Invitations(),
+  pub readonly channels: Channels = Channels(),
 }
 
 pub fn Session.new(
@@ -36,6 +39,17 @@ pub fn Session.is_live(self, now: MonotonicTime) -> Bool { now < @expires }
 
 // A session holds its address while it's live, and then while the address rests.
 pub fn Session.holds_address(self, now: MonotonicTime) -> Bool { now < @expires + address_rest }
+
+pub fn Session.name_of(self, peer: Endpoint, now: MonotonicTime) -> PeerName {
+  if @channels.channel_of(peer, now) is some(channel) { :channel(channel) } else { :address(peer) }
+}
+
+pub fn Session.peer_named(self, name: PeerName, now: MonotonicTime) -> Endpoint? {
+  match name {
+    :address(peer) => peer
+    :channel(channel) => @channels.peer_of(channel, now)
+  }
+}
 
 pub fn Session.note_packet_from(edit self, sender: net.Peer) {
   @invitations.note_packet_from(sender)
@@ -63,6 +77,10 @@ fn Session.obey(edit self, command: Command, now: MonotonicTime) -> Reply {
     :renew => @expires = now + session_lifetime
     :release => @expires = now
     :invite(peers) => if not @invitations.invite(peers, now) { return :refused(:too_many_peers) }
+    :bind(channel, peer) => {
+      if not @invitations.admits(peer, now) { return :refused(:peer_not_invited) }
+      @channels.bind(channel, peer, now) catch refusal { return :refused(refusal) }
+    }
   }
 
   :done

@@ -5,6 +5,7 @@ pub type Reason =
   | stale_request
   | no_session
   | wrong_address
+  | unbound_channel
   | not_invited
   | peer_not_heard
   | too_large

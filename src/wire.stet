@@ -16,45 +16,63 @@ const max_name_size = 64
 pub type Cookie = [u8; 24]
 pub type Salt = [u8; 16]
 
+// A channel's packets begin with its number, so no other kind of datagram has a first byte like it.
+pub type Channel = u16 where 0x4000 <= it <= 0x7fff
+
+// How a packet names its peer.
+pub type PeerName = address(Endpoint) | channel(Channel)
+
 // A reply repeats its request's header, so that the device can match them up.
 pub data Header { port: u16, number: u64 }
 
 pub data Allocate { cookie: Cookie, device: List<u8> }
 
 // What a caller can ask of its session.
-pub type Command = renew | release | invite(List<Endpoint>)
+pub type Command = renew | release | invite(List<Endpoint>) | bind(Channel, Endpoint)
 
 // A datagram that arrived at the main port. A request's signature hasn't been checked.
 pub type Message =
   | allocate(Header, Allocate)
   | request(Header, Command)
-  | data(port: u16, peer: Endpoint, payload: [u8])
+  | data(port: u16, peer: PeerName, payload: [u8])
 
 pub table Refusal   | code: u8 {
   session_ended     | 1
   relay_full        | 2
   too_many_sessions | 3
   too_many_peers    | 4
+  peer_not_invited  | 5
+  channel_in_use    | 6
+  channel_resting   | 7
+  peer_has_channel  | 8
+  too_many_channels | 9
 }
 
 pub type Reply = challenge(Cookie) | allocated(Endpoint, Salt) | done | refused(Refusal)
 
 // Returns none for anything that isn't a well-formed message to the relay.
 pub fn parse(datagram: [u8]) -> Message? {
-  var fields = cursor.new(datagram)
-  kind = try datagram.first()
-  (if kind == 0x20 { read_data(edit fields) } else { read_signed(datagram) }) catch _ {
-    return none
-  }
+  read_message(datagram) catch _ { return none }
 }
 
 data Malformed {}
 
-fn read_data(edit fields: Cursor) -> Message {
-  _ = fields.u8()
-  port = fields.be16()
-  peer = read_endpoint(edit fields)
-  :data(port, peer, fields.rest)
+fn read_message(datagram: [u8]) -> Message {
+  var fields = cursor.new(datagram)
+  match datagram.first() else fail Malformed {} {
+    0x20 => {
+      _ = fields.u8()
+      port = fields.be16()
+      peer = read_endpoint(edit fields)
+      :data(port, :address(peer), fields.rest)
+    }
+    0x40..=0x7f => {
+      channel = read_channel(edit fields)
+      port = fields.be16()
+      :data(port, :channel(channel), fields.rest)
+    }
+    else => read_signed(datagram)
+  }
 }
 
 fn read_signed(datagram: [u8]) -> Message {
@@ -76,6 +94,7 @@ fn read_request(edit fields: Cursor) -> Message {
     0x11 => :request(header, :renew)
     0x12 => :request(header, :release)
     0x13 => :request(header, :invite(read_peers(edit fields)))
+    0x14 => :request(header, :bind(read_channel(edit fields), read_endpoint(edit fields)))
     else => fail Malformed {}
   }
 }
@@ -91,6 +110,8 @@ fn read_name(edit fields: Cursor) -> List<u8> {
   if not (1 <= size <= max_name_size) { fail Malformed {} }
   copy fields.bytes(size)
 }
+
+fn read_channel(edit fields: Cursor) -> Channel { Channel.of(fields.be16()) else fail Malformed {} }
 
 fn read_peers(edit fields: Cursor) -> List<Endpoint> {
   var peers = List<Endpoint>()
@@ -128,10 +149,20 @@ pub fn signed_reply(key: SigningKey, header: Header, reply: Reply) -> List<u8> {
 }
 
 // Wraps a peer's packet for the caller whose relay address has this port.
-pub fn data_frame(port: u16, peer: Endpoint, payload: [u8]) -> List<u8> {
-  var bytes: List<u8> = [0xa0]
-  bytes.put_be16(port)
-  put_endpoint(edit bytes, peer)
+pub fn data_frame(port: u16, peer: PeerName, payload: [u8]) -> List<u8> {
+  var bytes = List<u8>()
+  match peer {
+    :address(address) => {
+      bytes.push(0xa0)
+      bytes.put_be16(port)
+      put_endpoint(edit bytes, address)
+    }
+    :channel(channel) => {
+      bytes.put_be16(channel)
+      bytes.put_be16(port)
+    }
+  }
+
   bytes.extend(payload)
   bytes
 }

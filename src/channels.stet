@@ -1,0 +1,53 @@
+// The short numbers that a caller uses in place of its peers' addresses.
+import addr { Endpoint }
+import ./wire { Channel, Refusal }
+
+const channel_lifetime = 10m
+
+// After a binding expires, its number can't mean another peer for this long, so that a late packet
+// isn't sent to the wrong peer, or taken to be from one.
+const channel_rest = 5m
+
+// This counts resting numbers too.
+const max_channels = 256
+
+pub data Binding { peer: Endpoint, expires: MonotonicTime }
+
+fn Binding.is_live(self, now: MonotonicTime) -> Bool { now < @expires }
+fn Binding.holds_number(self, now: MonotonicTime) -> Bool { now < @expires + channel_rest }
+
+pub type Channels { pub readonly by_number: Map<Channel, Binding> = Map() }
+
+pub fn Channels.new() -> Channels { Channels {} }
+
+pub fn Channels.peer_of(self, channel: Channel, now: MonotonicTime) -> Endpoint? {
+  if @by_number.get(channel) is some(binding) and binding.is_live(now) {
+    binding.peer
+  } else {
+    none
+  }
+}
+
+pub fn Channels.channel_of(self, peer: Endpoint, now: MonotonicTime) -> Channel? {
+  for channel, binding in @by_number {
+    if binding.peer == peer and binding.is_live(now) { return channel }
+  }
+
+  none
+}
+
+// Binds a number to a peer, or renews that binding.
+pub fn Channels.bind(edit self, channel: Channel, peer: Endpoint, now: MonotonicTime)
+    fails Refusal {
+  @by_number.retain((_, binding) => binding.holds_number(now))
+  if @by_number.get(channel) is some(binding) {
+    if binding.peer != peer {
+      fail if binding.is_live(now) { :channel_in_use } else { :channel_resting }
+    }
+  } else if @by_number.size >= max_channels {
+    fail :too_many_channels
+  }
+
+  if @channel_of(peer, now) is some(current) and current != channel { fail :peer_has_channel }
+  @by_number[channel] = Binding { peer, expires: now + channel_lifetime }
+}
