@@ -27,6 +27,7 @@ signed with the same key.
 | 0x12 | release | | done |
 | 0x13 | invite | count (1), that many endpoints | done |
 | 0x14 | bind | channel (2), peer (endpoint) | done |
+| 0x15 | move | cookie (24) | done |
 
 | Kind | Reply | Body |
 |-|-|-|
@@ -64,6 +65,9 @@ A peer sends and receives plain UDP at the relay address. An invitation is for o
 and lasts 5 minutes from the latest `invite` that lists it. Traffic renews nothing. The relay sends
 a peer nothing until a packet has come from it under that invitation.
 
+A peer can also be another address of the same relay, which suits two devices that are both behind
+strict NATs. Once each has invited the other's relay address, either may speak first.
+
 Between the device and the main port, each packet has a header. Its port is the relay address's.
 
     to a peer     0x20 | port (2) | peer (endpoint) | payload
@@ -80,3 +84,23 @@ That peer's packets then arrive with a shorter header, and the device may send w
 
 The peer's invitation still has to be renewed. When a binding expires, its number rests for 5
 minutes, during which it can only be bound to the same peer.
+
+## Moving to another network
+A request from any address but the confirmed one isn't carried out. Its reply is a challenge. Send
+`move` with that cookie from the same address, and then repeat the request. Until the move, peers'
+packets still go to the old address. The relay address, invitations and channels stay as they were.
+
+    device, on cellular          relay
+    renew, number 7       --->
+                          <---   challenge
+    move, number 8        --->   moves the session, and from now on ignores numbers up to 8
+                          <---   done
+
+So send `renew` whenever the network changes. A NAT can also change the address without the device
+knowing. Data for one of the relay's ports, from an address that has no session there, is dropped
+and gets this unsigned hint:
+
+    lost          0xa1 | port (2)
+
+Answer it with `renew` too, at most once a second or so. If a few of those get no reply, the relay
+has forgotten the session, as it does at a restart, so allocate again.

@@ -15,3 +15,7 @@ pub fn Addresses.slot_of_port(self, port: u16) -> Size? {
   slot = Int(port) - @first_port
   if 0 <= slot < @count { slot } else { none }
 }
+
+pub fn Addresses.slot_of(self, endpoint: Endpoint) -> Size? {
+  if endpoint.address == @host { @slot_of_port(endpoint.port) } else { none }
+}

@@ -67,7 +67,7 @@ pub fn Caller.new(name: Str, nonce: u64, answer: Answer) -> Caller {
   Caller { address, key: copy key[..] }
 }
 
-pub type Ask = renew | release | invite(List<Endpoint>) | bind(u16, Endpoint)
+pub type Ask = renew | release | invite(List<Endpoint>) | bind(u16, Endpoint) | move(List<u8>)
 
 // Builds the caller's next request.
 pub fn Caller.request(edit self, ask: Ask) -> List<u8> {
@@ -77,6 +77,7 @@ pub fn Caller.request(edit self, ask: Ask) -> List<u8> {
     :release => (0x12, [])
     :invite(peers) => (0x13, concat([[u8(peers.size)], peers.flat_map(endpoint_bytes)]))
     :bind(channel, peer) => (0x14, concat([channel.be_bytes(), endpoint_bytes(peer)]))
+    :move(cookie) => (0x15, cookie)
   }
 
   signed(@key, kind, @address.port, @number, body)

@@ -1,5 +1,6 @@
 // These tests run the real main on a simulated network and clock.
 import addr { Endpoint }
+import tasks
 import server/scenarios { checkpoint, send_sigterm, udp_connect_to, udp_listen_at, write_bytes }
 import ./device {
   Answer, Ask, Caller, allocate_request, device_key, no_cookie, read_reply, secret, signed,
@@ -72,6 +73,48 @@ test "a caller and its peer talk through the relay address, and a stranger can't
     expect send("ann", ann.data_to(friend, "hi")).is_empty()
     arrived = write_bytes("friend", [], 100ms)
     expect arrived.bytes() == "hi" and arrived.header("from") == "{ann.address}"
+  })
+}
+
+test "a call follows a device from wireless to cellular" {
+  with_server(() => {
+    var ann = join("ann")
+    friend = open_peer("friend", 7001)
+    expect ask("ann", edit ann, :invite([friend])) == :done
+    expect ask("ann", edit ann, :bind(0x4000, friend)) == :done
+
+    expect send("cellular", ann.on_channel(0x4000, "lost")) == [0xa1, 0x4e, 0x20]
+    :challenge(cookie) = ask("cellular", edit ann, :renew) else panic("no challenge")
+    peer_sends("friend", ann, "one")
+    expect receive("ann") == ann.on_channel(0x4000, "one") and receive("cellular").is_empty()
+
+    expect ask("cellular", edit ann, :move(cookie)) == :done
+    peer_sends("friend", ann, "two")
+    expect receive("cellular") == ann.on_channel(0x4000, "two") and receive("ann").is_empty()
+    expect send("cellular", ann.on_channel(0x4000, "three")).is_empty()
+    expect receive("friend") == "three"
+  })
+}
+
+test "two callers of one relay can talk once each has invited the other" {
+  with_server(() => {
+    var ann = join("ann"), bo = join("bo")
+    expect ask("ann", edit ann, :invite([bo.address])) == :done
+    expect send("ann", ann.data_to(bo.address, "early")).is_empty() and receive("bo").is_empty()
+
+    expect ask("bo", edit bo, :invite([ann.address])) == :done
+    expect ask("bo", edit bo, :bind(0x4000, ann.address)) == :done
+    expect send("ann", ann.data_to(bo.address, "hello")).is_empty()
+    expect receive("bo") == bo.on_channel(0x4000, "hello")
+    expect send("bo", bo.on_channel(0x4000, "hi")).is_empty()
+    expect receive("ann") == ann.data_from(bo.address, "hi")
+  })
+}
+
+test "callers that ask at the same time get different addresses" {
+  with_server(() => {
+    ports = simulate(only: [], () => tasks.map_index(4, i => join("device-{i}").address.port))
+    expect ports.sorted() == [20_000, 20_001, 20_002, 20_003]
   })
 }
 

@@ -21,9 +21,11 @@ pub type Relay {
 
 pub type Action =
   | drop(Reason)
+  | turn_away(Reason, notice: List<u8>)                     // a drop that the sender is told about
   | answer(List<u8>)                                        // to the datagram's sender
   | to_peer(slot: Size, peer: net.Peer, payload: List<u8>)  // from that slot's relay address
   | to_caller(path: net.Peer, frame: List<u8>)
+  | to_neighbor(slot: Size, neighbor: Size, payload: List<u8>)  // for `from_neighbor`
 
 pub fn Relay.new(addresses: Addresses, secret: [u8], seed: [u8], now: MonotonicTime) -> Relay {
   Relay {
@@ -61,12 +63,26 @@ pub fn Relay.from_peer(
   now: MonotonicTime,
 ) -> Action {
   peer = sender.endpoint() else panic("a UDP datagram has a sender")
+
+  // Packets between relay addresses never use the network, so this one's sender is forged.
+  if @addresses.slot_of(peer) is not none { return :drop(:not_invited) }
   action = @route_to_caller(slot, peer, payload, now)
   if action is :to_caller(_, _) and edit @sessions[slot] is some(session) {
     session.note_packet_from(sender)
   }
 
   action
+}
+
+// Handles a packet that another of this relay's callers sent, as if it had come over the network.
+pub fn Relay.from_neighbor(
+  self,
+  slot: Int,
+  neighbor: Int,
+  payload: [u8],
+  now: MonotonicTime,
+) -> Action {
+  @route_to_caller(slot, @addresses.at(neighbor), payload, now)
 }
 
 fn Relay.route_to_caller(
@@ -94,16 +110,23 @@ fn Relay.route_to_peer(
   payload: [u8],
   now: MonotonicTime,
 ) -> Action {
+  // Most plain text parses as a channel's packet. Its port gives it away, and it gets no notice.
   slot = @addresses.slot_of_port(port) else return :drop(:no_session)
-  session = @sessions[slot] else return :drop(:no_session)
-  if not session.is_live(now) { return :drop(:no_session) }
-  if sender != session.path { return :drop(:wrong_address) }
+  session = @sessions[slot] else return turn_away(:no_session, port)
+  if not session.is_live(now) { return turn_away(:no_session, port) }
+  if sender != session.path { return turn_away(:wrong_address, port) }
   peer = session.peer_named(name, now) else return :drop(:unbound_channel)
   if not session.invitations.admits(peer, now) { return :drop(:not_invited) }
   if payload.size > wire.max_payload_size { return :drop(:too_large) }
+  if @addresses.slot_of(peer) is some(neighbor) {
+    return :to_neighbor(slot, neighbor, copy payload)
+  }
+
   route = session.invitations.route_to(peer) else return :drop(:peer_not_heard)
   :to_peer(slot, route, copy payload)
 }
+
+fn turn_away(reason: Reason, port: u16) -> Action { :turn_away(reason, wire.lost_notice(port)) }
 
 fn Relay.handle_request(
   edit self,
@@ -116,11 +139,9 @@ fn Relay.handle_request(
   slot = @addresses.slot_of_port(header.port) else return :drop(:no_session)
   edit session = @sessions[slot] else return :drop(:no_session)
   if not session.key.has_signed(datagram) { return :drop(:bad_signature) }
-  match session.handle(sender, header.number, command, now) {
-    :stale => :drop(:stale_request)
-    :wrong_address => :drop(:wrong_address)
-    :reply(reply) => :answer(wire.signed_reply(session.key, header, reply))
-  }
+  reply =
+    session.handle(sender, header.number, command, @cookies, now) else return :drop(:stale_request)
+  :answer(wire.signed_reply(session.key, header, reply))
 }
 
 fn Relay.allocate(

@@ -227,3 +227,88 @@ test "a number outside the channels' range is malformed" {
   request = ann.request(:bind(each(u16(0x3fff), 0x8000), peer_address(1)))
   expect bench.send(request) == :drop(:malformed)
 }
+
+fn Bench.cookie_at(edit self, edit caller: Caller, address: net.Peer) -> List<u8> {
+  :challenge(cookie) = @ask(edit caller, :renew, address) else panic("no challenge")
+  cookie
+}
+
+fn Bench.move_to(edit self, edit caller: Caller, address: net.Peer) {
+  cookie = @cookie_at(edit caller, address)
+  expect @ask(edit caller, :move(cookie), address) == :done
+}
+
+// Where the invited peer's packets go.
+fn Bench.path_of(edit self, caller: Caller) -> net.Peer? {
+  if @peer_sends(peer(1), caller) is :to_caller(path, _) { path } else { none }
+}
+
+fn Bench.join_with_peer(edit self, name: Str) -> Caller {
+  var caller = @join(name)
+  expect @ask(edit caller, :invite([peer_address(1)])) == :done
+  caller
+}
+
+test "a session stays where it is until the new address answers its challenge" {
+  var bench = Bench(), ann = bench.join_with_peer("ann")
+  expect bench.ask(edit ann, :release, cellular()) is :challenge(_)
+  cookie = bench.cookie_at(edit ann, cellular())
+  expect bench.path_of(ann) == home()
+  frame = ann.data_to(peer_address(1), "yo")
+  expect bench.send(frame, cellular()) == :turn_away(:wrong_address, [0xa1, 0x4e, 0x20])
+
+  expect bench.ask(edit ann, :move(cookie), cellular()) == :done
+  expect bench.path_of(ann) == cellular()
+  expect bench.send(frame, cellular()) is :to_peer(_, _, _)
+  expect bench.send(frame, home()) is :turn_away(:wrong_address, _)
+}
+
+test "a cookie that's late, or was sent elsewhere, only gets a new challenge" {
+  var bench = Bench(), ann = bench.join_with_peer("ann")
+  cookie = bench.cookie_at(edit ann, cellular())
+  expect bench.ask(edit ann, :move(cookie), peer(9)) is :challenge(_)
+  bench.now += 10s
+  expect bench.ask(edit ann, :move(cookie), cellular()) is :challenge(_)
+  expect bench.path_of(ann) == home()
+}
+
+test "a move can be repeated if its reply was lost" {
+  var bench = Bench(), ann = bench.join_with_peer("ann")
+  cookie = bench.cookie_at(edit ann, cellular())
+  for _ in 0..2 {
+    expect bench.ask(edit ann, :move(cookie), cellular()) == :done
+    bench.now += 1m
+  }
+}
+
+test "nothing that was delayed moves a session back, even with a good cookie" {
+  var bench = Bench()
+  :challenge(home_cookie) =
+    bench.allocate_with(home(), "ann", 1, no_cookie) else panic("no challenge")
+  var ann = bench.join_with_peer("ann")
+  delayed = [ann.request(:renew), ann.request(:move(home_cookie)), ann.request(:release)]
+  bench.move_to(edit ann, cellular())
+
+  for request in delayed { expect bench.send(request, home()) == :drop(:stale_request) }
+  expect bench.allocate_with(home(), "ann", 1, home_cookie) is :allocated(_, _)
+  expect bench.path_of(ann) == cellular()
+
+  bench.move_to(edit ann, home())  // The caller itself may go back.
+  expect bench.path_of(ann) == home()
+}
+
+test "an eavesdropper's copy neither takes the session nor cancels the real request" {
+  var bench = Bench(), ann = bench.join_with_peer("ann")
+  cookie = bench.cookie_at(edit ann, cellular())
+  request = ann.request(:move(cookie))
+  expect bench.exchange(peer(9), ann.key, request) is :challenge(_)
+  expect bench.exchange(cellular(), ann.key, request) == :done
+  expect bench.path_of(ann) == cellular()
+}
+
+test "a packet from the network can't pass for one from another relay address" {
+  var bench = Bench(), ann = bench.join("ann"), bo = bench.join("bo")
+  _ = bench.ask(edit ann, :invite([bo.address]))
+  forged = net.fake_sender(bo.address.address.bytes(), bo.address.port)
+  expect bench.peer_sends(forged, ann) == :drop(:not_invited)
+}

@@ -5,7 +5,7 @@ import ./addresses { Addresses }
 import ./relay { Action, Relay }
 import ./wire
 
-pub shared port Hub = Relay { from_caller, from_peer }
+pub shared port Hub = Relay { from_caller, from_peer, from_neighbor }
 
 pub type Sockets { main: net.Socket, by_slot: List<net.Socket> }
 
@@ -40,9 +40,12 @@ pub fn Sockets.serve(self) {
 fn Sockets.perform(self, sender: net.Peer, action: Action) {
   match action {
     :drop(_) => {}
-    :answer(reply) => _ = Udp.reply(@main, sender, reply)
+    :answer(reply) | :turn_away(_, reply) => _ = Udp.reply(@main, sender, reply)
     :to_peer(slot, peer, payload) => _ = Udp.reply(@by_slot[slot], peer, payload)
     :to_caller(path, frame) => _ = Udp.reply(@main, path, frame)
+    :to_neighbor(slot, neighbor, payload) => {
+      @perform(sender, Hub.from_neighbor(neighbor, slot, payload, Clock.monotonic()))
+    }
   }
 }
 

@@ -2,6 +2,7 @@
 import addr { Endpoint }
 import net
 import ./channels { Channels }
+import ./cookies { Cookies }
 import ./invitations { Invitations }
 import ./signing { SigningKey }
 import ./wire { Command, PeerName, Reply, Salt }
@@ -55,21 +56,27 @@ pub fn Session.note_packet_from(edit self, sender: net.Peer) {
   @invitations.note_packet_from(sender)
 }
 
-pub type Verdict = stale | wrong_address | reply(Reply)
-
-// Handles a request whose signature has been checked.
+// Handles a request whose signature has been checked. Returns none if it's stale.
 pub fn Session.handle(
   edit self,
   sender: net.Peer,
   number: u64,
   command: Command,
+  cookies: Cookies,
   now: MonotonicTime,
-) -> Verdict {
-  if number <= @last_number { return :stale }
-  if not @is_live(now) { return :reply(:refused(:session_ended)) }
-  if sender != @path { return :wrong_address }
+) -> Reply? {
+  if number <= @last_number { return none }
+  if not @is_live(now) { return :refused(:session_ended) }
+
+  // A challenged request doesn't use up its number. Otherwise an eavesdropper could cancel each of
+  // the caller's requests, by racing a copy of it from another address.
+  if sender != @path and not (command is :move(cookie) and cookies.confirms(cookie, sender, now)) {
+    return :challenge(cookies.issue(sender, now))
+  }
+
   @last_number = number
-  :reply(@obey(command, now))
+  @path = sender
+  @obey(command, now)
 }
 
 fn Session.obey(edit self, command: Command, now: MonotonicTime) -> Reply {
@@ -81,6 +88,7 @@ fn Session.obey(edit self, command: Command, now: MonotonicTime) -> Reply {
       if not @invitations.admits(peer, now) { return :refused(:peer_not_invited) }
       @channels.bind(channel, peer, now) catch refusal { return :refused(refusal) }
     }
+    :move(_) => {}  // The path is already the sender's.
   }
 
   :done

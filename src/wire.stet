@@ -28,7 +28,7 @@ pub data Header { port: u16, number: u64 }
 pub data Allocate { cookie: Cookie, device: List<u8> }
 
 // What a caller can ask of its session.
-pub type Command = renew | release | invite(List<Endpoint>) | bind(Channel, Endpoint)
+pub type Command = renew | release | invite(List<Endpoint>) | bind(Channel, Endpoint) | move(Cookie)
 
 // A datagram that arrived at the main port. A request's signature hasn't been checked.
 pub type Message =
@@ -95,6 +95,7 @@ fn read_request(edit fields: Cursor) -> Message {
     0x12 => :request(header, :release)
     0x13 => :request(header, :invite(read_peers(edit fields)))
     0x14 => :request(header, :bind(read_channel(edit fields), read_endpoint(edit fields)))
+    0x15 => :request(header, :move(read_cookie(edit fields)))
     else => fail Malformed {}
   }
 }
@@ -164,6 +165,14 @@ pub fn data_frame(port: u16, peer: PeerName, payload: [u8]) -> List<u8> {
   }
 
   bytes.extend(payload)
+  bytes
+}
+
+// Tells a sender that its data came from an address that has no session at this port. A device
+// may have no other way to learn that a NAT has changed its address.
+pub fn lost_notice(port: u16) -> List<u8> {
+  var bytes: List<u8> = [0xa1]
+  bytes.put_be16(port)
   bytes
 }
 
