@@ -28,6 +28,7 @@ signed with the same key.
 | 0x13 | invite | count (1), that many endpoints | done |
 | 0x14 | bind | channel (2), peer (endpoint) | done |
 | 0x15 | move | cookie (24) | done |
+| 0x16 | report | | report |
 
 | Kind | Reply | Body |
 |-|-|-|
@@ -35,6 +36,7 @@ signed with the same key.
 | 0x91 | allocated | the relay address (endpoint), salt (16) |
 | 0x92 | done | |
 | 0x93 | refused | code (1) |
+| 0x94 | report | counts (8 each), as listed under Reports |
 
 | Code | Why a request was refused |
 |-|-|
@@ -104,3 +106,24 @@ and gets this unsigned hint:
 
 Answer it with `renew` too, at most once a second or so. If a few of those get no reply, the relay
 has forgotten the session, as it does at a restart, so allocate again.
+
+## Reports
+A report counts the datagrams that named this session since it began. It starts with five counts:
+requests answered, packets and payload bytes sent to peers, and packets and payload bytes passed on
+from peers. Then comes a count of drops for each of these reasons, which the relay's log names too.
+
+| Reason | The datagram |
+|-|-|
+| malformed | isn't in this protocol. Only the log counts these |
+| bad_signature | is a request with the wrong tag |
+| stale_request | is a request whose number isn't the highest so far |
+| no_session | is for a port that has no live session |
+| wrong_address | is data that didn't come from the confirmed address |
+| unbound_channel | names a channel that isn't bound, or has expired |
+| not_invited | is from or for a peer that isn't invited |
+| peer_not_heard | is for a peer that hasn't sent anything yet |
+| too_large | has a payload of over 65,486 bytes |
+| send_failed | was to be passed on or answered, but the system wouldn't send it |
+
+A packet between two callers of one relay counts twice: as sent by one, and as passed on or dropped
+for the other.

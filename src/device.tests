@@ -41,6 +41,7 @@ pub type Answer =
   | allocated(Endpoint, salt: List<u8>)
   | done
   | refused(u8)
+  | report(List<u64>)
 
 // Checks that a reply is signed and belongs to the request, and says what it means.
 pub fn read_reply(key: [u8], request: [u8], reply: [u8]) -> Answer {
@@ -54,6 +55,7 @@ pub fn read_reply(key: [u8], request: [u8], reply: [u8]) -> Answer {
     0x91 => :allocated(read_endpoint(body), copy body[18..])
     0x92 => :done
     0x93 => :refused(body[0])
+    0x94 => :report(body.chunks(8).map(count => count.be64(0) else panic("a short count")))
     else => panic("an unknown kind of reply")
   }
 }
@@ -67,7 +69,13 @@ pub fn Caller.new(name: Str, nonce: u64, answer: Answer) -> Caller {
   Caller { address, key: copy key[..] }
 }
 
-pub type Ask = renew | release | invite(List<Endpoint>) | bind(u16, Endpoint) | move(List<u8>)
+pub type Ask =
+  | renew
+  | release
+  | invite(List<Endpoint>)
+  | bind(u16, Endpoint)
+  | move(List<u8>)
+  | report
 
 // Builds the caller's next request.
 pub fn Caller.request(edit self, ask: Ask) -> List<u8> {
@@ -78,6 +86,7 @@ pub fn Caller.request(edit self, ask: Ask) -> List<u8> {
     :invite(peers) => (0x13, concat([[u8(peers.size)], peers.flat_map(endpoint_bytes)]))
     :bind(channel, peer) => (0x14, concat([channel.be_bytes(), endpoint_bytes(peer)]))
     :move(cookie) => (0x15, cookie)
+    :report => (0x16, [])
   }
 
   signed(@key, kind, @address.port, @number, body)

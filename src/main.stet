@@ -12,6 +12,7 @@ import ./relay { Relay }
 import ./server { Hub, Sockets }
 
 const min_secret_size = 16
+const report_interval = 1m
 
 type RelayPort = u16 where it >= 1
 
@@ -49,6 +50,10 @@ fn read_secret() -> settings.Secret {
   fail settings.invalid("RELAY_SECRET", "has to be at least {min_secret_size} random bytes")
 }
 
+fn log_traffic_regularly() {
+  while tasks.sleep(report_interval) is :woke { server.log_traffic() }
+}
+
 // The exit code is 2 for a bad option, and 1 for any other failure.
 fn main() -> u8 {
   options = cli.read<Options>("relay")
@@ -60,11 +65,12 @@ fn main() -> u8 {
   with Hub = Relay(addresses, secret.expose(), Random.bytes(32), Clock.monotonic()) {
     was_told_to_stop = tasks.cancel_when(
       () => {
-        sockets.serve()
+        tasks.cancel_when(() => sockets.serve(), log_traffic_regularly)
         tasks.is_canceled()
       },
       () => { _ = Signal.wait_for_term() },
     )
+    server.log_traffic()
     if was_told_to_stop { 0 } else { io.report(1, "relay: a socket failed") }
   }
 }

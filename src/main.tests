@@ -1,7 +1,9 @@
 // These tests run the real main on a simulated network and clock.
 import addr { Endpoint }
 import tasks
-import server/scenarios { checkpoint, send_sigterm, udp_connect_to, udp_listen_at, write_bytes }
+import server/scenarios {
+  checkpoint, send_sigterm, udp_connect_to, udp_listen_at, wait, write_bytes,
+}
 import ./device {
   Answer, Ask, Caller, allocate_request, device_key, no_cookie, read_reply, secret, signed,
 }
@@ -132,6 +134,24 @@ test "junk, and a request with another device's key, get no reply" {
     forged = signed(device_key("eve"), 0x10, 0, 1, concat([no_cookie, [3], "ann"]))
     expect send("home", forged).is_empty()
     expect send("home", "hello").is_empty()
+  })
+}
+
+test "the totals are logged each minute, and at a shutdown" {
+  with_server(() => {
+    since = checkpoint()
+    var ann = join("ann")
+    expect ask("ann", edit ann, :invite([open_peer("friend", 7001)])) == :done
+    peer_sends("friend", ann, "hello")
+    peer_sends("stranger", ann, "psst")
+    wait(1m)
+    carried =
+      "requests=3 packets_to_peers=0 bytes_to_peers=0 packets_from_peers=1 bytes_from_peers=5"
+    expect since.was_logged("traffic sessions=1 {carried} dropped_not_invited=1")
+
+    expect send("stranger", [0]).is_empty()
+    send_sigterm()
+    expect since.was_logged("{carried} dropped_malformed=1 dropped_not_invited=1")
   })
 }
 

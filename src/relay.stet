@@ -6,7 +6,7 @@ import ./addresses { Addresses }
 import ./cookies { Cookies }
 import ./session { Origin, Session }
 import ./signing { SigningKey }
-import ./traffic { Reason }
+import ./traffic { Fate, Reason, Traffic }
 import ./wire { Allocate, Command, Header, PeerName, Reply }
 
 // This counts resting addresses too, or one device could use them all up by ending its sessions.
@@ -17,15 +17,23 @@ pub type Relay {
   cookies: Cookies,
   addresses: Addresses,
   sessions: List<Session?>,  // by slot; one that has ended stays until its slot is needed
+  totals: Traffic = Traffic {},
 } where sessions.size == addresses.count
 
 pub type Action =
   | drop(Reason)
-  | turn_away(Reason, notice: List<u8>)                     // a drop that the sender is told about
-  | answer(List<u8>)                                        // to the datagram's sender
-  | to_peer(slot: Size, peer: net.Peer, payload: List<u8>)  // from that slot's relay address
+  // Drops the datagram, and tells its sender.
+  | turn_away(Reason, notice: List<u8>)
+  // Replies to the datagram's sender.
+  | answer(List<u8>)
+  // Sends from that slot's relay address.
+  | to_peer(slot: Size, peer: net.Peer, payload: List<u8>)
   | to_caller(path: net.Peer, frame: List<u8>)
-  | to_neighbor(slot: Size, neighbor: Size, payload: List<u8>)  // for `from_neighbor`
+  // Hands the payload to `from_neighbor`.
+  | to_neighbor(slot: Size, neighbor: Size, payload: List<u8>)
+
+// What to do about one datagram, and the slot that it counts toward. Pass it to `record` afterward.
+pub data Step { action: Action, slot: Size? = none, payload_size: Size = 0 }
 
 pub fn Relay.new(addresses: Addresses, secret: [u8], seed: [u8], now: MonotonicTime) -> Relay {
   Relay {
@@ -37,57 +45,90 @@ pub fn Relay.new(addresses: Addresses, secret: [u8], seed: [u8], now: MonotonicT
 }
 
 // Handles a datagram that arrived at the main port.
-pub fn Relay.from_caller(
-  edit self,
-  sender: net.Peer,
-  datagram: [u8],
-  now: MonotonicTime,
-) -> Action {
-  match wire.parse(datagram) else return :drop(:malformed) {
+pub fn Relay.from_caller(edit self, sender: net.Peer, datagram: [u8], now: MonotonicTime) -> Step {
+  match wire.parse(datagram) else return Step { action: :drop(:malformed) } {
     :allocate(header, request) => {
       key = @secret.for_device(request.device)
-      if not key.has_signed(datagram) { return :drop(:bad_signature) }
-      :answer(wire.signed_reply(key, header, @allocate(sender, key, header.number, request, now)))
+      if not key.has_signed(datagram) { return Step { action: :drop(:bad_signature) } }
+      reply = @allocate(sender, key, header.number, request, now)
+      Step { action: :answer(wire.signed_reply(key, header, reply)) }
     }
-    :request(header, command) => @handle_request(sender, datagram, header, command, now)
-    :data(port, peer, payload) => @route_to_peer(sender, port, peer, payload, now)
+    :request(header, command) => {
+      slot = @addresses.slot_of_port(header.port) else return Step { action: :drop(:no_session) }
+      Step { action: @handle_request(slot, sender, datagram, header, command, now), slot }
+    }
+    :data(port, peer, payload) => {
+      // Most plain text parses as a channel's packet. Its port gives it away, and it gets no
+      // notice.
+      slot = @addresses.slot_of_port(port) else return Step { action: :drop(:no_session) }
+      Step {
+        action: @route_to_peer(slot, sender, peer, payload, now),
+        slot,
+        payload_size: payload.size,
+      }
+    }
   }
 }
 
 // Handles a datagram that arrived at a relay address.
 pub fn Relay.from_peer(
   edit self,
-  slot: Int,
+  slot: Size,
   sender: net.Peer,
   payload: [u8],
   now: MonotonicTime,
-) -> Action {
+) -> Step {
   peer = sender.endpoint() else panic("a UDP datagram has a sender")
 
   // Packets between relay addresses never use the network, so this one's sender is forged.
-  if @addresses.slot_of(peer) is not none { return :drop(:not_invited) }
+  if @addresses.slot_of(peer) is not none { return Step { action: :drop(:not_invited), slot } }
   action = @route_to_caller(slot, peer, payload, now)
   if action is :to_caller(_, _) and edit @sessions[slot] is some(session) {
     session.note_packet_from(sender)
   }
 
-  action
+  Step { action, slot, payload_size: payload.size }
 }
 
 // Handles a packet that another of this relay's callers sent, as if it had come over the network.
 pub fn Relay.from_neighbor(
   self,
-  slot: Int,
-  neighbor: Int,
+  slot: Size,
+  neighbor: Size,
   payload: [u8],
   now: MonotonicTime,
-) -> Action {
-  @route_to_caller(slot, @addresses.at(neighbor), payload, now)
+) -> Step {
+  action = @route_to_caller(slot, @addresses.at(neighbor), payload, now)
+  Step { action, slot, payload_size: payload.size }
+}
+
+// Counts a step once it has been taken. `was_sent` is false if the system refused to send.
+pub fn Relay.record(edit self, step: Step, was_sent: Bool) {
+  fate = step.fate(was_sent)
+  @totals.record(fate)
+  if step.slot is some(slot) and edit @sessions[slot] is some(session) { session.record(fate) }
+}
+
+fn Step.fate(self, was_sent: Bool) -> Fate {
+  match @action {
+    :drop(reason) | :turn_away(reason, _) => :dropped(reason)
+    _ if not was_sent => :dropped(:send_failed)
+    :answer(_) => :answered
+    :to_peer(_, _, _) | :to_neighbor(_, _, _) => :to_peer(@payload_size)
+    :to_caller(_, _) => :from_peer(@payload_size)
+  }
+}
+
+pub data Report { live_sessions: Int, totals: Traffic }
+
+pub fn Relay.report(self, now: MonotonicTime) -> Report {
+  live_sessions = @sessions.count(entry => entry is some(session) and session.is_live(now))
+  Report { live_sessions, totals: @totals }
 }
 
 fn Relay.route_to_caller(
   self,
-  slot: Int,
+  slot: Size,
   peer: Endpoint,
   payload: [u8],
   now: MonotonicTime,
@@ -104,14 +145,13 @@ fn Relay.route_to_caller(
 
 fn Relay.route_to_peer(
   self,
+  slot: Size,
   sender: net.Peer,
-  port: u16,
   name: PeerName,
   payload: [u8],
   now: MonotonicTime,
 ) -> Action {
-  // Most plain text parses as a channel's packet. Its port gives it away, and it gets no notice.
-  slot = @addresses.slot_of_port(port) else return :drop(:no_session)
+  port = @addresses.at(slot).port
   session = @sessions[slot] else return turn_away(:no_session, port)
   if not session.is_live(now) { return turn_away(:no_session, port) }
   if sender != session.path { return turn_away(:wrong_address, port) }
@@ -130,13 +170,13 @@ fn turn_away(reason: Reason, port: u16) -> Action { :turn_away(reason, wire.lost
 
 fn Relay.handle_request(
   edit self,
+  slot: Size,
   sender: net.Peer,
   datagram: [u8],
   header: Header,
   command: Command,
   now: MonotonicTime,
 ) -> Action {
-  slot = @addresses.slot_of_port(header.port) else return :drop(:no_session)
   edit session = @sessions[slot] else return :drop(:no_session)
   if not session.key.has_signed(datagram) { return :drop(:bad_signature) }
   reply =

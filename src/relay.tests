@@ -20,16 +20,23 @@ fn cellular() -> net.Peer { net.fake_sender([198, 51, 100, 1], 6000) }
 fn peer(port: u16) -> net.Peer { net.fake_sender([198, 51, 100, 7], port) }
 fn peer_address(port: u16) -> Endpoint { Endpoint { address: :v4(0xc633_6407), port } }
 
+fn Bench.perform(edit self, step: Step) -> Action {
+  @relay.record(step, was_sent: true)
+  step.action
+}
+
 fn Bench.send(edit self, frame: [u8], sender: net.Peer = home()) -> Action {
-  @relay.from_caller(sender, frame, @now)
+  step = @relay.from_caller(sender, frame, @now)
+  @perform(step)
 }
 
 fn Bench.peer_sends(edit self, sender: net.Peer, to: Caller, payload: [u8] = "hi") -> Action {
-  @relay.from_peer(to.address.port - 20_000, sender, payload, @now)
+  step = @relay.from_peer(to.address.port - 20_000, sender, payload, @now)
+  @perform(step)
 }
 
 fn Bench.exchange(edit self, sender: net.Peer, key: [u8], request: [u8]) -> Answer {
-  :answer(reply) = @relay.from_caller(sender, request, @now) else return :silence
+  :answer(reply) = @send(request, sender) else return :silence
   read_reply(key, request, reply)
 }
 
@@ -311,4 +318,34 @@ test "a packet from the network can't pass for one from another relay address" {
   _ = bench.ask(edit ann, :invite([bo.address]))
   forged = net.fake_sender(bo.address.address.bytes(), bo.address.port)
   expect bench.peer_sends(forged, ann) == :drop(:not_invited)
+}
+
+test "a session's report has its own traffic, and a count for each reason" {
+  var bench = Bench(), ann = bench.join_with_peer("ann"), bo = bench.join_with_peer("bo")
+  _ = bench.peer_sends(peer(1), bo, "not ann's")
+  _ = bench.send(ann.data_to(peer_address(1), "early"))
+  for _ in 0..2 { _ = bench.peer_sends(peer(1), ann, "hello") }
+  _ = bench.send(ann.data_to(peer_address(1), "hi!"))
+  for _ in 0..3 { _ = bench.peer_sends(peer(2), ann) }
+  for _ in 0..4 { _ = bench.send(ann.on_channel(0x4000, "x")) }
+  for _ in 0..5 { _ = bench.send(ann.on_channel(0x4000, "x"), cellular()) }
+  for _ in 0..6 {
+    _ = bench.send(device.signed(bo.key, 0x11, ann.address.port, 9, []))
+  }
+
+  for _ in 0..7 {
+    _ = bench.send(device.signed(ann.key, 0x11, ann.address.port, 1, []))
+  }
+
+  for _ in 0..8 { _ = bench.peer_sends(peer(1), ann, "x".repeat(65_487)) }
+
+  expect bench.ask(edit ann, :report) == :report([1, 1, 3, 2, 10, 0, 6, 7, 0, 5, 4, 3, 1, 8, 0])
+  expect bench.ask(edit ann, :report, cellular()) is :challenge(_)
+}
+
+test "a packet that the system wouldn't send counts as dropped, and not as carried" {
+  var bench = Bench(), ann = bench.join_with_peer("ann")
+  step = bench.relay.from_peer(0, peer(1), "hello", bench.now)
+  bench.relay.record(step, was_sent: false)
+  expect bench.ask(edit ann, :report) == :report([1, 0, 0, 0, 0, 0, 0, 0, 0, 0, 0, 0, 0, 0, 1])
 }

@@ -1,11 +1,12 @@
 // Moves datagrams between the sockets and the relay's rules.
+import logging
 import net
 import tasks
 import ./addresses { Addresses }
-import ./relay { Action, Relay }
+import ./relay { Relay, Step }
 import ./wire
 
-pub shared port Hub = Relay { from_caller, from_peer, from_neighbor }
+pub shared port Hub = Relay { from_caller, from_peer, from_neighbor, record, report }
 
 pub type Sockets { main: net.Socket, by_slot: List<net.Socket> }
 
@@ -37,16 +38,19 @@ pub fn Sockets.serve(self) {
   )
 }
 
-fn Sockets.perform(self, sender: net.Peer, action: Action) {
-  match action {
-    :drop(_) => {}
-    :answer(reply) | :turn_away(_, reply) => _ = Udp.reply(@main, sender, reply)
-    :to_peer(slot, peer, payload) => _ = Udp.reply(@by_slot[slot], peer, payload)
-    :to_caller(path, frame) => _ = Udp.reply(@main, path, frame)
+fn Sockets.perform(self, sender: net.Peer, step: Step) {
+  was_sent = match step.action {
+    :drop(_) => false
+    :answer(reply) | :turn_away(_, reply) => Udp.reply(@main, sender, reply) is :sent
+    :to_peer(slot, peer, payload) => Udp.reply(@by_slot[slot], peer, payload) is :sent
+    :to_caller(path, frame) => Udp.reply(@main, path, frame) is :sent
     :to_neighbor(slot, neighbor, payload) => {
       @perform(sender, Hub.from_neighbor(neighbor, slot, payload, Clock.monotonic()))
+      true
     }
   }
+
+  Hub.record(step, was_sent)
 }
 
 fn receive_each(socket: net.Socket, handle: fn(net.Peer, [u8])) {
@@ -59,4 +63,12 @@ fn receive_each(socket: net.Socket, handle: fn(net.Peer, [u8])) {
       :closed | :canceled | :malformed => return
     }
   }
+}
+
+// Logs the totals since the start.
+pub fn log_traffic() {
+  report = Hub.report(Clock.monotonic())
+  var numbers: List<(LogLine, Int)> = [("sessions", report.live_sessions)]
+  numbers.append(report.totals.log_fields())
+  logging.log(:info, "traffic", numbers: numbers)
 }

@@ -5,6 +5,7 @@ import ./channels { Channels }
 import ./cookies { Cookies }
 import ./invitations { Invitations }
 import ./signing { SigningKey }
+import ./traffic { Fate, Traffic }
 import ./wire { Command, PeerName, Reply, Salt }
 
 pub const session_lifetime = 10m
@@ -24,6 +25,7 @@ pub type Session {
   pub readonly last_number: u64 = 0,  // of the requests that have been accepted
   pub readonly invitations: Invitations = Invitations(),
   pub readonly channels: Channels = Channels(),
+  pub readonly traffic: Traffic = Traffic {},
 }
 
 pub fn Session.new(
@@ -51,6 +53,8 @@ pub fn Session.peer_named(self, name: PeerName, now: MonotonicTime) -> Endpoint?
     :channel(channel) => @channels.peer_of(channel, now)
   }
 }
+
+pub fn Session.record(edit self, fate: Fate) { @traffic.record(fate) }
 
 pub fn Session.note_packet_from(edit self, sender: net.Peer) {
   @invitations.note_packet_from(sender)
@@ -89,6 +93,7 @@ fn Session.obey(edit self, command: Command, now: MonotonicTime) -> Reply {
       @channels.bind(channel, peer, now) catch refusal { return :refused(refusal) }
     }
     :move(_) => {}  // The path is already the sender's.
+    :report => return :report(@traffic)
   }
 
   :done

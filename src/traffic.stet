@@ -1,4 +1,6 @@
-// Why a datagram was dropped.
+// Counts of what was carried and what was dropped, for one session or for the whole relay.
+
+// Why a datagram was dropped. A report lists them in this order, so add new ones at the end.
 pub type Reason =
   | malformed
   | bad_signature
@@ -9,3 +11,69 @@ pub type Reason =
   | not_invited
   | peer_not_heard
   | too_large
+  | send_failed
+
+const reason_count = Reason.all.size
+
+// What became of one datagram. A size is that of its payload.
+pub type Fate = answered | to_peer(Size) | from_peer(Size) | dropped(Reason)
+
+pub type Count = Int where it >= 0
+
+pub data Flow { packets: Count = 0, bytes: Count = 0 }
+
+pub data Traffic {
+  requests: Count = 0,
+  to_peers: Flow = Flow {},
+  from_peers: Flow = Flow {},
+  drops: [Count; reason_count] = [0; reason_count],
+}
+
+pub fn Traffic.record(edit self, fate: Fate) {
+  match fate {
+    :answered => increase(edit @requests, 1)
+    :to_peer(size) => @to_peers.add_packet(size)
+    :from_peer(size) => @from_peers.add_packet(size)
+    :dropped(reason) => increase(edit @drops[Int(reason)], 1)
+  }
+}
+
+fn Flow.add_packet(edit self, size: Size) {
+  increase(edit @packets, 1)
+  increase(edit @bytes, size)
+}
+
+fn increase(edit count: Count, amount: Size) {
+  count = count.checked_add(amount) else panic("no relay carries 8 exabytes in one run")
+}
+
+// The counts in the order of a session's report.
+pub fn Traffic.counts(self) -> List<Count> {
+  var counts: List<Count> = [
+    @requests,
+    @to_peers.packets,
+    @to_peers.bytes,
+    @from_peers.packets,
+    @from_peers.bytes,
+  ]
+  counts.extend(@drops)
+  counts
+}
+
+// The counts with the names that they have in the log. It leaves out reasons that never came up.
+pub fn Traffic.log_fields(self) -> List<(LogLine, Int)> {
+  var fields: List<(LogLine, Int)> = [
+    ("requests", @requests),
+    ("packets_to_peers", @to_peers.packets),
+    ("bytes_to_peers", @to_peers.bytes),
+    ("packets_from_peers", @from_peers.packets),
+    ("bytes_from_peers", @from_peers.bytes),
+  ]
+
+  for reason in Reason.all {
+    count = @drops[Int(reason)]
+    if count > 0 { fields.push(("dropped_{reason.name}", count)) }
+  }
+
+  fields
+}

@@ -2,6 +2,7 @@
 import addr { Addr, Endpoint }
 import cursor { Cursor }
 import ./signing { SigningKey, tag_size }
+import ./traffic { Traffic }
 
 pub const max_datagram_size = 65_536
 
@@ -28,7 +29,13 @@ pub data Header { port: u16, number: u64 }
 pub data Allocate { cookie: Cookie, device: List<u8> }
 
 // What a caller can ask of its session.
-pub type Command = renew | release | invite(List<Endpoint>) | bind(Channel, Endpoint) | move(Cookie)
+pub type Command =
+  | renew
+  | release
+  | invite(List<Endpoint>)
+  | bind(Channel, Endpoint)
+  | move(Cookie)
+  | report
 
 // A datagram that arrived at the main port. A request's signature hasn't been checked.
 pub type Message =
@@ -48,7 +55,12 @@ pub table Refusal   | code: u8 {
   too_many_channels | 9
 }
 
-pub type Reply = challenge(Cookie) | allocated(Endpoint, Salt) | done | refused(Refusal)
+pub type Reply =
+  | challenge(Cookie)
+  | allocated(Endpoint, Salt)
+  | done
+  | refused(Refusal)
+  | report(Traffic)
 
 // Returns none for anything that isn't a well-formed message to the relay.
 pub fn parse(datagram: [u8]) -> Message? {
@@ -96,6 +108,7 @@ fn read_request(edit fields: Cursor) -> Message {
     0x13 => :request(header, :invite(read_peers(edit fields)))
     0x14 => :request(header, :bind(read_channel(edit fields), read_endpoint(edit fields)))
     0x15 => :request(header, :move(read_cookie(edit fields)))
+    0x16 => :request(header, :report)
     else => fail Malformed {}
   }
 }
@@ -129,6 +142,7 @@ table kind_of(reply: Reply) -> u8 {
   :allocated(_, _) => 0x91
   :done            => 0x92
   :refused(_)      => 0x93
+  :report(_)       => 0x94
 }
 
 pub fn signed_reply(key: SigningKey, header: Header, reply: Reply) -> List<u8> {
@@ -143,6 +157,7 @@ pub fn signed_reply(key: SigningKey, header: Header, reply: Reply) -> List<u8> {
     }
     :done => {}
     :refused(refusal) => bytes.push(refusal.code)
+    :report(traffic) => for count in traffic.counts() { bytes.put_be64(u64(count)) }
   }
 
   bytes.extend(key.tag(bytes))
