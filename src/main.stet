@@ -1,5 +1,7 @@
 // A UDP relay that gives callers temporary addresses, admits only the peers that they invite, and
 // follows them from one network to another.
+must only panic explicitly
+
 import addr
 import cli
 import io

@@ -78,6 +78,7 @@ pub fn Relay.from_peer(
   payload: [u8],
   now: MonotonicTime,
 ) -> Step {
+  if slot >= @addresses.count { unknown_slot() }
   peer = sender.endpoint() else panic("a UDP datagram has a sender")
 
   // Packets between relay addresses never use the network, so this one's sender is forged.
@@ -98,6 +99,7 @@ pub fn Relay.from_neighbor(
   payload: [u8],
   now: MonotonicTime,
 ) -> Step {
+  if max(slot, neighbor) >= @addresses.count { unknown_slot() }
   action = @route_to_caller(slot, @addresses.at(neighbor), payload, now)
   Step { action, slot, payload_size: payload.size }
 }
@@ -106,8 +108,12 @@ pub fn Relay.from_neighbor(
 pub fn Relay.record(edit self, step: Step, was_sent: Bool) {
   fate = step.fate(was_sent)
   @totals.record(fate)
-  if step.slot is some(slot) and edit @sessions[slot] is some(session) { session.record(fate) }
+  slot = step.slot else return
+  if slot >= @addresses.count { unknown_slot() }
+  if edit @sessions[slot] is some(session) { session.record(fate) }
 }
+
+fn unknown_slot() -> never { panic("every slot comes from this relay's addresses") }
 
 fn Step.fate(self, was_sent: Bool) -> Fate {
   match @action {
@@ -133,6 +139,8 @@ fn Relay.route_to_caller(
   payload: [u8],
   now: MonotonicTime,
 ) -> Action {
+  require slot < @addresses.count
+
   session = @sessions[slot] else return :drop(:no_session)
   if not session.is_live(now) { return :drop(:no_session) }
   if not session.invitations.admits(peer, now) { return :drop(:not_invited) }
@@ -151,6 +159,8 @@ fn Relay.route_to_peer(
   payload: [u8],
   now: MonotonicTime,
 ) -> Action {
+  require slot < @addresses.count
+
   port = @addresses.at(slot).port
   session = @sessions[slot] else return turn_away(:no_session, port)
   if not session.is_live(now) { return turn_away(:no_session, port) }
@@ -177,6 +187,8 @@ fn Relay.handle_request(
   command: Command,
   now: MonotonicTime,
 ) -> Action {
+  require slot < @addresses.count
+
   edit session = @sessions[slot] else return :drop(:no_session)
   if not session.key.has_signed(datagram) { return :drop(:bad_signature) }
   reply =

@@ -3,7 +3,7 @@ import logging
 import net
 import tasks
 import ./addresses { Addresses }
-import ./relay { Relay, Step }
+import ./relay { Action, Relay, Step }
 import ./wire
 
 pub shared port Hub = Relay { from_caller, from_peer, from_neighbor, record, report }
@@ -39,18 +39,24 @@ pub fn Sockets.serve(self) {
 }
 
 fn Sockets.perform(self, sender: net.Peer, step: Step) {
-  was_sent = match step.action {
-    :drop(_) => false
-    :answer(reply) | :turn_away(_, reply) => Udp.reply(@main, sender, reply) is :sent
-    :to_peer(slot, peer, payload) => Udp.reply(@by_slot[slot], peer, payload) is :sent
-    :to_caller(path, frame) => Udp.reply(@main, path, frame) is :sent
-    :to_neighbor(slot, neighbor, payload) => {
-      @perform(sender, Hub.from_neighbor(neighbor, slot, payload, Clock.monotonic()))
-      true
-    }
+  Hub.record(step, @send(sender, step.action))
+  if step.action is :to_neighbor(slot, neighbor, payload) {
+    arrival = Hub.from_neighbor(neighbor, slot, payload, Clock.monotonic())
+    Hub.record(arrival, @send(sender, arrival.action))
   }
+}
 
-  Hub.record(step, was_sent)
+// Returns false if the system refused the action's datagram.
+fn Sockets.send(self, sender: net.Peer, action: Action) -> Bool {
+  match action {
+    :drop(_) | :to_neighbor(_, _, _) => true
+    :answer(reply) | :turn_away(_, reply) => Udp.reply(@main, sender, reply) is :sent
+    :to_peer(slot, peer, payload) => {
+      socket = @by_slot.get(slot) else panic("every slot has a socket")
+      Udp.reply(socket, peer, payload) is :sent
+    }
+    :to_caller(path, frame) => Udp.reply(@main, path, frame) is :sent
+  }
 }
 
 fn receive_each(socket: net.Socket, handle: fn(net.Peer, [u8])) {
