@@ -44,8 +44,52 @@ pub fn Relay.new(addresses: Addresses, secret: [u8], seed: [u8], now: MonotonicT
   }
 }
 
+spec fn Relay.session_at(self, slot: Int) -> Session? {
+  if 0 <= slot < @sessions.size { @sessions[slot] } else { none }
+}
+
+spec fn cookie_in(message: wire.Message?) -> wire.Cookie? {
+  match message {
+    some(:allocate(_, request)) => request.cookie
+    some(:request(_, :move(cookie))) => cookie
+    else => none
+  }
+}
+
 // Handles a datagram that arrived at the main port.
 pub fn Relay.from_caller(edit self, sender: net.Peer, datagram: [u8], now: MonotonicTime) -> Step {
+  // An address that isn't a session's confirmed one gets at most one reply, and no larger.
+  claim result.action is not :to_caller(_, _)
+  claim if result.action is :answer(reply) | :turn_away(_, reply) {
+    reply.size <= datagram.size
+      or (result.slot is some(slot) and (old self).session_at(slot)?.path == sender)
+  }
+
+  // Until its address has rested, a session keeps its slot, and only its caller can move it.
+  claim @addresses == old @addresses
+  claim every slot in 0..@addresses.count {
+    if (old self).session_at(slot) is some(before) and now < before.expires + 5m {
+      @session_at(slot) is some(after)
+        and after.key == before.key
+        and after.last_number >= before.last_number
+        and (after.path == before.path
+          or (after.path == sender
+            and before.key.has_signed(datagram)
+            and wire.parse(datagram) is some(:request(header, _))
+            and before.last_number < header.number
+            and after.last_number == header.number))
+    }
+  }
+
+  // A session only starts at, or moves to, an address that has just returned its cookie.
+  claim every slot in 0..@addresses.count {
+    if @session_at(slot) is some(after) and after.path != (old self).session_at(slot)?.path {
+      after.path == sender
+        and cookie_in(wire.parse(datagram)) is some(cookie)
+        and @cookies.confirms(cookie, sender, now)
+    }
+  }
+
   match wire.parse(datagram) else return Step { action: :drop(:malformed) } {
     :allocate(header, request) => {
       key = @secret.for_device(request.device)

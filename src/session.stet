@@ -60,6 +60,15 @@ pub fn Session.note_packet_from(edit self, sender: net.Peer) {
   @invitations.note_packet_from(sender)
 }
 
+pub spec fn answers_challenge(
+  command: Command,
+  cookies: Cookies,
+  sender: net.Peer,
+  now: MonotonicTime,
+) -> Bool {
+  command is :move(cookie) and cookies.confirms(cookie, sender, now)
+}
+
 // Handles a request whose signature has been checked. Returns none if it's stale.
 pub fn Session.handle(
   edit self,
@@ -69,6 +78,26 @@ pub fn Session.handle(
   cookies: Cookies,
   now: MonotonicTime,
 ) -> Reply? {
+  // The one reply that's larger than a request goes only to the confirmed address.
+  claim if result is some(:report(_)) { sender == old @path }
+
+  // A request that's no newer than one that was accepted changes nothing.
+  claim if number <= old @last_number { result is none and identical(self, old self) }
+  claim @last_number >= old @last_number
+
+  // A move needs the answer to a challenge, and makes every earlier request stale.
+  claim if @path != old @path {
+    @path == sender and @last_number == number and answers_challenge(command, cookies, sender, now)
+  }
+
+  claim if number > old @last_number
+      and (old self).is_live(now)
+      and answers_challenge(command, cookies, sender, now) {
+    @path == sender
+  }
+
+  claim @key == old @key
+
   if number <= @last_number { return none }
   if not @is_live(now) { return :refused(:session_ended) }
 

@@ -64,6 +64,10 @@ pub type Reply =
 
 // Returns none for anything that isn't a well-formed message to the relay.
 pub fn parse(datagram: [u8]) -> Message? {
+  claim if result is some(message) {
+    datagram.size >= if message is :data(_, _, _) { 4 } else { min_request_size }
+  }
+
   read_message(datagram) catch _ { return none }
 }
 
@@ -146,6 +150,8 @@ table kind_of(reply: Reply) -> u8 {
 }
 
 pub fn signed_reply(key: SigningKey, header: Header, reply: Reply) -> List<u8> {
+  claim reply is :report(_) or result.size <= min_request_size
+
   var bytes: List<u8> = [kind_of(reply)]
   bytes.put_be16(header.port)
   bytes.put_be64(header.number)
