@@ -10,6 +10,13 @@ const max_invitations = 64
 pub data Invitation { expires: MonotonicTime, route: net.Peer? = none }
 
 pub type Invitations { pub readonly by_peer: Map<Endpoint, Invitation> = Map() }
+  claim every peer, invitation in @by_peer {
+    if invitation.route is some(route) { route.endpoint() == peer }
+  }
+
+pub spec fn Invitations.expiry_of(self, peer: Endpoint) -> MonotonicTime? {
+  @by_peer.get(peer)?.expires
+}
 
 pub fn Invitations.new() -> Invitations { Invitations {} }
 
@@ -19,6 +26,17 @@ pub fn Invitations.admits(self, peer: Endpoint, now: MonotonicTime) -> Bool {
 
 // Invites or renews all of the peers. If that would be too many, it invites none and returns false.
 pub fn Invitations.invite(edit self, peers: [Endpoint], now: MonotonicTime) -> Bool {
+  claim if result {
+    every peer in peers { @expiry_of(peer) == now + 5m }
+  } else {
+    identical(self, old self)
+  }
+
+  // Nobody else is invited, or invited for longer.
+  claim every peer: Endpoint {
+    peers.has(peer) or @expiry_of(peer) is none or @expiry_of(peer) == (old self).expiry_of(peer)
+  }
+
   var updated = @by_peer.filter((_, invitation) => now < invitation.expires)
   for peer in peers {
     updated[peer] = Invitation {
@@ -33,6 +51,8 @@ pub fn Invitations.invite(edit self, peers: [Endpoint], now: MonotonicTime) -> B
 }
 
 pub fn Invitations.note_packet_from(edit self, sender: net.Peer) {
+  claim every peer: Endpoint { @expiry_of(peer) == (old self).expiry_of(peer) }
+
   edit invitation = @by_peer.get(sender.endpoint() else return) else return
   invitation.route = sender
 }

@@ -48,6 +48,42 @@ spec fn Relay.session_at(self, slot: Int) -> Session? {
   if 0 <= slot < @sessions.size { @sessions[slot] } else { none }
 }
 
+spec fn Relay.invited_until(self, slot: Int, peer: Endpoint) -> MonotonicTime? {
+  (try @session_at(slot)).invitations.expiry_of(peer)
+}
+
+// A packet is passed on exactly when its sender is invited and it fits. It then goes whole to the
+// session's confirmed address, and otherwise nothing is sent to anybody.
+spec fn Relay.is_right_for_packet(
+  self,
+  action: Action,
+  slot: Int,
+  peer: Endpoint,
+  payload: [u8],
+  now: MonotonicTime,
+) -> Bool {
+  if @session_at(slot) is some(session)
+      and session.has_invited(peer, now)
+      and payload.size <= 65_486 {
+    action is :to_caller(path, frame)
+      and path == session.path
+      and frame.size > payload.size
+      and frame[frame.size - payload.size..] == payload
+  } else {
+    action is :drop(_)
+  }
+}
+
+// Every session has the same address, lifetime, invitations and channels as before.
+spec fn Relay.has_same_terms(self, before: Relay) -> Bool {
+  every slot in 0..@addresses.count {
+    match (@session_at(slot), before.session_at(slot)) {
+      (some(new), some(was)) => new.has_same_terms(was)
+      (new, was) => new is none and was is none
+    }
+  }
+}
+
 spec fn cookie_in(message: wire.Message?) -> wire.Cookie? {
   match message {
     some(:allocate(_, request)) => request.cookie
@@ -90,6 +126,29 @@ pub fn Relay.from_caller(edit self, sender: net.Peer, datagram: [u8], now: Monot
     }
   }
 
+  // A peer is invited only by a fresh request that lists it and has the session's signature.
+  claim every slot in 0..@addresses.count {
+    every peer: Endpoint {
+      if @invited_until(slot, peer) is some(expiry)
+          and expiry != (old self).invited_until(slot, peer) {
+        expiry == now + 5m
+          and (old self).session_at(slot) is some(before)
+          and before.key.has_signed(datagram)
+          and wire.parse(datagram) is some(:request(header, :invite(peers)))
+          and peers.has(peer)
+          and header.number > before.last_number
+      }
+    }
+  }
+
+  // Data only leaves for an invited peer, and only if it came from the confirmed address.
+  claim if result.action is :to_peer(slot, route, _) {
+    @session_at(slot) is some(session)
+      and session.path == sender
+      and route.endpoint() is some(peer)
+      and session.has_invited(peer, now)
+  }
+
   match wire.parse(datagram) else return Step { action: :drop(:malformed) } {
     :allocate(header, request) => {
       key = @secret.for_device(request.device)
@@ -122,6 +181,15 @@ pub fn Relay.from_peer(
   payload: [u8],
   now: MonotonicTime,
 ) -> Step {
+  claim sender.endpoint() is some(peer)
+    and if @addresses.slot_of(peer) is none {
+      (old self).is_right_for_packet(result.action, slot, peer, payload, now)
+    } else {
+      result.action is :drop(_)
+    }
+
+  claim @has_same_terms(old self)
+
   if slot >= @addresses.count { unknown_slot() }
   peer = sender.endpoint() else panic("a UDP datagram has a sender")
 
@@ -143,6 +211,8 @@ pub fn Relay.from_neighbor(
   payload: [u8],
   now: MonotonicTime,
 ) -> Step {
+  claim @is_right_for_packet(result.action, slot, @addresses.at(neighbor), payload, now)
+
   if max(slot, neighbor) >= @addresses.count { unknown_slot() }
   action = @route_to_caller(slot, @addresses.at(neighbor), payload, now)
   Step { action, slot, payload_size: payload.size }
@@ -150,6 +220,8 @@ pub fn Relay.from_neighbor(
 
 // Counts a step once it has been taken. `was_sent` is false if the system refused to send.
 pub fn Relay.record(edit self, step: Step, was_sent: Bool) {
+  claim @has_same_terms(old self)
+
   fate = step.fate(was_sent)
   @totals.record(fate)
   slot = step.slot else return

@@ -43,6 +43,21 @@ pub fn Session.is_live(self, now: MonotonicTime) -> Bool { now < @expires }
 // A session holds its address while it's live, and then while the address rests.
 pub fn Session.holds_address(self, now: MonotonicTime) -> Bool { now < @expires + address_rest }
 
+pub spec fn Session.has_invited(self, peer: Endpoint, now: MonotonicTime) -> Bool {
+  now < @expires and @invitations.expiry_of(peer) is some(expiry) and now < expiry
+}
+
+pub spec fn Session.has_same_terms(self, before: Session) -> Bool {
+  @key == before.key
+    and @path == before.path
+    and @last_number == before.last_number
+    and @expires == before.expires
+    and identical(@channels, before.channels)
+    and every peer: Endpoint {
+      @invitations.expiry_of(peer) == before.invitations.expiry_of(peer)
+    }
+}
+
 pub fn Session.name_of(self, peer: Endpoint, now: MonotonicTime) -> PeerName {
   if @channels.channel_of(peer, now) is some(channel) { :channel(channel) } else { :address(peer) }
 }
@@ -97,6 +112,14 @@ pub fn Session.handle(
   }
 
   claim @key == old @key
+
+  // Only `invite` invites anybody.
+  claim every peer: Endpoint {
+    if @invitations.expiry_of(peer) is some(expiry)
+        and expiry != (old @invitations).expiry_of(peer) {
+      command is :invite(peers) and peers.has(peer) and expiry == now + 5m
+    }
+  }
 
   if number <= @last_number { return none }
   if not @is_live(now) { return :refused(:session_ended) }
