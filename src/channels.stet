@@ -20,6 +20,22 @@ pub type Channels { pub readonly by_number: Map<Channel, Binding> = Map() }
 
 pub fn Channels.new() -> Channels { Channels {} }
 
+pub spec fn Channels.binds(self, channel: Channel, peer: Endpoint, now: MonotonicTime) -> Bool {
+  @by_number.get(channel) is some(binding) and binding.peer == peer and now < binding.expires
+}
+
+// Each number that's in use or resting still belongs to its peer, and its rest isn't brought
+// forward.
+pub spec fn Channels.keeps_numbers_of(self, before: Channels, now: MonotonicTime) -> Bool {
+  every channel, was in before.by_number {
+    if now < was.expires + 5m {
+      @by_number.get(channel) is some(kept)
+        and kept.peer == was.peer
+        and kept.expires >= min(was.expires, now + 10m)
+    }
+  }
+}
+
 pub fn Channels.peer_of(self, channel: Channel, now: MonotonicTime) -> Endpoint? {
   if @by_number.get(channel) is some(binding) and binding.is_live(now) {
     binding.peer
@@ -29,6 +45,8 @@ pub fn Channels.peer_of(self, channel: Channel, now: MonotonicTime) -> Endpoint?
 }
 
 pub fn Channels.channel_of(self, peer: Endpoint, now: MonotonicTime) -> Channel? {
+  claim if result is some(channel) { @binds(channel, peer, now) }
+
   for channel, binding in @by_number {
     if binding.peer == peer and binding.is_live(now) { return channel }
   }
@@ -39,6 +57,11 @@ pub fn Channels.channel_of(self, peer: Endpoint, now: MonotonicTime) -> Channel?
 // Binds a number to a peer, or renews that binding.
 pub fn Channels.bind(edit self, channel: Channel, peer: Endpoint, now: MonotonicTime)
     fails Refusal {
+  claim @keeps_numbers_of(old self, now)
+  claim if succeeds {
+    @by_number.get(channel) == Binding { peer, expires: now + 10m }
+  }
+
   @by_number.retain((_, binding) => binding.holds_number(now))
   if @by_number.get(channel) is some(binding) {
     if binding.peer != peer {

@@ -69,9 +69,34 @@ spec fn Relay.is_right_for_packet(
       and path == session.path
       and frame.size > payload.size
       and frame[frame.size - payload.size..] == payload
+      and (frame[0] == 0xa0
+        or (frame.be16(0) is some(number)
+          and wire.Channel.of(number) is some(channel)
+          and session.channels.binds(channel, peer, now)))
   } else {
     action is :drop(_)
   }
+}
+
+spec fn Relay.may_send(
+  self,
+  sender: net.Peer,
+  datagram: [u8],
+  slot: Int,
+  peer: Endpoint,
+  payload: [u8],
+  now: MonotonicTime,
+) -> Bool {
+  @session_at(slot) is some(session)
+    and session.path == sender
+    and session.has_invited(peer, now)
+    and wire.parse(datagram) is some(:data(port, name, sent))
+    and port == @addresses.first_port + slot
+    and sent == payload
+    and match name {
+      :address(named) => named == peer
+      :channel(channel) => session.channels.binds(channel, peer, now)
+    }
 }
 
 // Every session has the same address, lifetime, invitations and channels as before.
@@ -117,6 +142,15 @@ pub fn Relay.from_caller(edit self, sender: net.Peer, datagram: [u8], now: Monot
     }
   }
 
+  // Neither an address nor a channel number has its rest cut short.
+  claim every slot in 0..@addresses.count {
+    if (old self).session_at(slot) is some(before) and now < before.expires + 5m {
+      @session_at(slot) is some(after)
+        and after.expires >= min(before.expires, now)
+        and after.channels.keeps_numbers_of(before.channels, now)
+    }
+  }
+
   // A session only starts at, or moves to, an address that has just returned its cookie.
   claim every slot in 0..@addresses.count {
     if @session_at(slot) is some(after) and after.path != (old self).session_at(slot)?.path {
@@ -141,12 +175,14 @@ pub fn Relay.from_caller(edit self, sender: net.Peer, datagram: [u8], now: Monot
     }
   }
 
-  // Data only leaves for an invited peer, and only if it came from the confirmed address.
-  claim if result.action is :to_peer(slot, route, _) {
-    @session_at(slot) is some(session)
-      and session.path == sender
-      and route.endpoint() is some(peer)
-      and session.has_invited(peer, now)
+  // Data leaves unchanged, and only for the invited peer that its confirmed sender named.
+  claim if result.action is :to_peer(slot, route, payload) {
+    route.endpoint() is some(peer) and @may_send(sender, datagram, slot, peer, payload, now)
+  }
+
+  claim if result.action is :to_neighbor(slot, neighbor, payload) {
+    neighbor < @addresses.count
+      and @may_send(sender, datagram, slot, @addresses.at(neighbor), payload, now)
   }
 
   match wire.parse(datagram) else return Step { action: :drop(:malformed) } {

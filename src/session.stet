@@ -111,7 +111,8 @@ pub fn Session.handle(
     @path == sender
   }
 
-  claim @key == old @key
+  claim @key == old @key and @expires >= min(old @expires, now)
+  claim @channels.keeps_numbers_of(old @channels, now)
 
   // Only `invite` invites anybody.
   claim every peer: Endpoint {
