@@ -13,6 +13,8 @@ import ./addresses { Addresses }
 import ./relay { Relay }
 import ./server { Hub, Sockets }
 
+claim never uses Udp.reply except [server.Sockets.send]
+
 const min_secret_size = 16
 const report_interval = 1m
 

@@ -256,6 +256,7 @@ pub fn Relay.from_neighbor(
 
 // Counts a step once it has been taken. `was_sent` is false if the system refused to send.
 pub fn Relay.record(edit self, step: Step, was_sent: Bool) {
+  claim @totals.datagram_count() == (old @totals).datagram_count() + 1
   claim @has_same_terms(old self)
 
   fate = step.fate(was_sent)

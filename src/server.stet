@@ -39,6 +39,8 @@ pub fn Sockets.serve(self) {
 }
 
 fn Sockets.perform(self, sender: net.Peer, step: Step) {
+  claim Hub.record.calls.size == if step.action is :to_neighbor(_, _, _) { 2 } else { 1 }
+
   Hub.record(step, @send(sender, step.action))
   if step.action is :to_neighbor(slot, neighbor, payload) {
     arrival = Hub.from_neighbor(neighbor, slot, payload, Clock.monotonic())
@@ -48,6 +50,17 @@ fn Sockets.perform(self, sender: net.Peer, step: Step) {
 
 // Returns false if the system refused the action's datagram.
 fn Sockets.send(self, sender: net.Peer, action: Action) -> Bool {
+  // What the rules decided is all that's sent.
+  claim Udp.reply.calls.size <= 1
+  claim before Udp.reply(_, to, bytes) {
+    match action {
+      :drop(_) | :to_neighbor(_, _, _) => false
+      :answer(reply) | :turn_away(_, reply) => to == sender and bytes == reply
+      :to_peer(_, receiver, datagram) | :to_caller(receiver, datagram) =>
+        to == receiver and bytes == datagram
+    }
+  }
+
   match action {
     :drop(_) | :to_neighbor(_, _, _) => true
     :answer(reply) | :turn_away(_, reply) => Udp.reply(@main, sender, reply) is :sent

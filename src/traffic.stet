@@ -29,7 +29,16 @@ pub data Traffic {
   drops: [Count; reason_count] = [0; reason_count],
 }
 
+pub spec fn Traffic.datagram_count(self) -> Int {
+  @requests + @to_peers.packets + @from_peers.packets + @drops.sum()
+}
+
 pub fn Traffic.record(edit self, fate: Fate) {
+  claim @datagram_count() == (old self).datagram_count() + 1
+  claim @to_peers.bytes == old @to_peers.bytes + if fate is :to_peer(size) { size } else { 0 }
+  claim @from_peers.bytes == old @from_peers.bytes + if fate is :from_peer(size) { size } else { 0 }
+  claim if fate is :dropped(reason) { @drops[Int(reason)] == (old @drops)[Int(reason)] + 1 }
+
   match fate {
     :answered => increase(edit @requests, 1)
     :to_peer(size) => @to_peers.add_packet(size)
