@@ -7,7 +7,7 @@ import sha256
 import ./signing { SigningKey }
 import ./wire { Cookie }
 
-pub const cookie_lifetime = 10s
+const cookie_lifetime = 10s
 
 pub type Cookies { key: SigningKey, started: MonotonicTime }
 

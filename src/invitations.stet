@@ -2,7 +2,7 @@
 import addr { Endpoint }
 import net
 
-pub const invitation_lifetime = 5m
+const invitation_lifetime = 5m
 const max_invitations = 64
 
 // `route` is set by the peer's first packet. It's the only way to send to the peer, so a caller

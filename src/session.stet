@@ -8,11 +8,11 @@ import ./signing { SigningKey }
 import ./traffic { Fate, Traffic }
 import ./wire { Command, PeerName, Reply, Salt }
 
-pub const session_lifetime = 10m
+const session_lifetime = 10m
 
 // After a session ends, its address stays unused for this long, so that packets that were meant
 // for one caller don't reach the next.
-pub const address_rest = 5m
+const address_rest = 5m
 
 // Who asked for a session. A repeat of the request has the same nonce.
 pub data Origin { device: List<u8>, nonce: u64, salt: Salt }
@@ -99,6 +99,7 @@ pub fn Session.handle(
   // A request that's no newer than one that was accepted changes nothing.
   claim if number <= old @last_number { result is none and identical(self, old self) }
   claim @last_number >= old @last_number
+  claim if result is some(:done) { @last_number == number }
 
   // A move needs the answer to a challenge, and makes every earlier request stale.
   claim if @path != old @path {

@@ -10,7 +10,7 @@ pub const max_datagram_size = 65_536
 pub const max_payload_size = 65_507 - 21
 
 // A request is padded to this size, so that there's room to answer it at an unconfirmed address.
-pub const min_request_size = 64
+const min_request_size = 64
 
 const max_name_size = 64
 

@@ -1,0 +1,75 @@
+// The terms that relay.stet's claims are written in.
+part of relay
+
+spec fn Relay.session_at(self, slot: Int) -> Session? {
+  if 0 <= slot < @sessions.size { @sessions[slot] } else { none }
+}
+
+spec fn Relay.invited_until(self, slot: Int, peer: Endpoint) -> MonotonicTime? {
+  (try @session_at(slot)).invitations.expiry_of(peer)
+}
+
+// A packet is passed on exactly when its sender is invited and it fits. It then goes whole to the
+// session's confirmed address, and otherwise nothing is sent to anybody.
+spec fn Relay.is_right_for_packet(
+  self,
+  action: Action,
+  slot: Int,
+  peer: Endpoint,
+  payload: [u8],
+  now: MonotonicTime,
+) -> Bool {
+  if @session_at(slot) is some(session)
+      and session.has_invited(peer, now)
+      and payload.size <= 65_486 {
+    action is :to_caller(path, frame)
+      and path == session.path
+      and frame.size > payload.size
+      and frame[frame.size - payload.size..] == payload
+      and (frame[0] == 0xa0
+        or (frame.be16(0) is some(number)
+          and wire.Channel.of(number) is some(channel)
+          and session.channels.binds(channel, peer, now)))
+  } else {
+    action is :drop(_)
+  }
+}
+
+spec fn Relay.may_send(
+  self,
+  sender: net.Peer,
+  datagram: [u8],
+  slot: Int,
+  peer: Endpoint,
+  payload: [u8],
+  now: MonotonicTime,
+) -> Bool {
+  @session_at(slot) is some(session)
+    and session.path == sender
+    and session.has_invited(peer, now)
+    and wire.parse(datagram) is some(:data(port, name, sent))
+    and port == @addresses.first_port + slot
+    and sent == payload
+    and match name {
+      :address(named) => named == peer
+      :channel(channel) => session.channels.binds(channel, peer, now)
+    }
+}
+
+// Every session has the same address, lifetime, invitations and channels as before.
+spec fn Relay.has_same_terms(self, before: Relay) -> Bool {
+  every slot in 0..@addresses.count {
+    match (@session_at(slot), before.session_at(slot)) {
+      (some(new), some(was)) => new.has_same_terms(was)
+      (new, was) => new is none and was is none
+    }
+  }
+}
+
+spec fn cookie_in(message: wire.Message?) -> wire.Cookie? {
+  match message {
+    some(:allocate(_, request)) => request.cookie
+    some(:request(_, :move(cookie))) => cookie
+    else => none
+  }
+}
