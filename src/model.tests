@@ -1,0 +1,239 @@
+// Plays one caller against a network that delays, repeats and redirects its requests, and compares
+// the relay with a plain model of PROTOCOL.md. The model keeps every event, and forgets nothing.
+import addr { Endpoint }
+import net
+import random
+import ./addresses { Addresses }
+import ./device { Answer, Ask, Caller, allocate_request, device_key, no_cookie, read_reply }
+import ./relay { Action, Relay }
+
+// These are few, so that random events often name the same ones.
+type Place = home | cellular | cafe
+type Friend = bo | cy
+type Number = first | second
+
+table Pause | time: Duration {
+  moment    | 1ms
+  short     | 10s
+  almost    | 5m - 1ms
+  long      | 5m
+}
+
+type Wish = renew | release | invite(Friend) | bind(Number, Friend) | move(cookie_from: Place)
+
+type Event =
+  | wait(Pause, renews_first: Bool)
+  | ask(Wish, Place)
+  | roam(Place)
+  | hold_back(Wish)
+  | deliver_old(age: u8, Place)
+  | friend_sends(Friend)
+  | send_to(Friend, Place)
+  | send_on(Number, Place)
+
+fn Place.address(self) -> net.Peer { net.fake_sender([192, 0, 2, u8(Int(self))], 5000) }
+fn Friend.address(self) -> net.Peer { net.fake_sender([198, 51, 100, 7], u16(Int(self) + 1)) }
+
+fn Friend.endpoint(self) -> Endpoint {
+  Endpoint { address: :v4(0xc633_6407), port: u16(Int(self) + 1) }
+}
+
+fn Number.channel(self) -> u16 {
+  if self is :first { 0x4000 } else { 0x7fff }
+}
+
+data SentCookie { bytes: List<u8>, place: Place, at: MonotonicTime }
+data Request { bytes: List<u8>, number: u64, ask: Ask }
+
+type World {
+  relay: Relay,
+  caller: Caller,
+  now: MonotonicTime,
+  requests: List<Request> = [],
+
+  // The rest is the model.
+  path: Place = :home,
+  ends: MonotonicTime,
+  accepted: List<u64> = [],
+  cookies: List<SentCookie> = [],
+  invited: List<(Endpoint, MonotonicTime)> = [],
+  bound: List<(u16, Endpoint, MonotonicTime)> = [],
+  heard: Set<Friend> = Set(),
+}
+
+fn World.new() -> World {
+  now = Clock.monotonic()
+  var relay =
+    Relay(Addresses { host: :v4(1), first_port: 20_000, count: 1 }, device.secret, "seed", now)
+  :challenge(cookie) = allocate(edit relay, no_cookie, now) else panic("no challenge")
+  caller = Caller("ann", 1, allocate(edit relay, cookie, now))
+  World {
+    relay,
+    caller,
+    now,
+    ends: now + 10m,
+    cookies: [SentCookie { bytes: cookie, place: :home, at: now }],
+  }
+}
+
+fn allocate(edit relay: Relay, cookie: [u8], now: MonotonicTime) -> Answer {
+  request = allocate_request("ann", 1, cookie)
+  :answer(reply) =
+    relay.from_caller(Place.home.address(), request, now).action else panic("no reply")
+  read_reply(device_key("ann"), request, reply)
+}
+
+fn World.is_invited(self, peer: Endpoint) -> Bool {
+  @now < @ends and @invited.any(((who, at)) => who == peer and @now - at < 5m)
+}
+
+// The bindings that were made or renewed within this long.
+fn World.bindings(self, within: Duration) -> List<(u16, Endpoint)> {
+  @bound.filter(((_, _, at)) => @now - at < within).map(((channel, peer, _)) => (channel, peer))
+}
+
+fn World.write(edit self, wish: Wish) -> Request {
+  ask: Ask = match wish {
+    :renew => :renew
+    :release => :release
+    :invite(friend) => :invite([friend.endpoint()])
+    :bind(number, friend) => :bind(number.channel(), friend.endpoint())
+    :move(place) =>
+      :move(@cookies.last_where(sent => sent.place == place)?.bytes else copy no_cookie[..])
+  }
+
+  bytes = @caller.request(ask)
+  request = Request { bytes, number: @caller.number, ask }
+  @requests.push(request)
+  request
+}
+
+fn World.deliver(edit self, request: Request, from: Place) {
+  reply = match @relay.from_caller(from.address(), request.bytes, @now).action {
+    :answer(bytes) => bytes
+    else => []
+  }
+
+  expect reply.size <= request.bytes.size
+  answer = read_reply(@caller.key, request.bytes, reply)
+  has_cookie = request.ask is :move(cookie)
+    and @cookies.any(sent => sent.bytes == cookie and sent.place == from and @now - sent.at < 10s)
+
+  if @accepted.any(number => number >= request.number) {
+    expect answer == :silence
+  } else if @now >= @ends {
+    expect answer == :refused(1)
+  } else if from != @path and not has_cookie {
+    :challenge(bytes) = answer else panic("no challenge")
+    @cookies.push(SentCookie { bytes, place: from, at: @now })
+  } else {
+    @accepted.push(request.number)
+    @path = from
+    expect answer == @carry_out(request.ask)
+  }
+}
+
+fn World.carry_out(edit self, ask: Ask) -> Answer {
+  match ask {
+    :renew => @ends = @now + 10m
+    :release => @ends = @now
+    :invite(peers) => for peer in peers { @invited.push((peer, @now)) }
+    :bind(channel, peer) => {
+      if not @is_invited(peer) { return :refused(5) }
+      if @bindings(10m).any(((c, p)) => c == channel and p != peer) { return :refused(6) }
+      if @bindings(15m).any(((c, p)) => c == channel and p != peer) { return :refused(7) }
+      if @bindings(10m).any(((c, p)) => c != channel and p == peer) { return :refused(8) }
+      @bound.push((channel, peer, @now))
+    }
+    :move(_) | :report => {}
+  }
+
+  :done
+}
+
+fn World.ask(edit self, wish: Wish, from: Place) { @deliver(@write(wish), from) }
+
+fn World.friend_sends(edit self, friend: Friend) {
+  action = @relay.from_peer(0, friend.address(), "hi", @now).action
+  peer = friend.endpoint()
+  if not @is_invited(peer) {
+    expect action is :drop(_)
+    return
+  }
+
+  @heard.add(friend)
+  frame = match @bindings(10m).first_where(((_, p)) => p == peer) {
+    some((channel, _)) => @caller.on_channel(channel, "hi")
+    none => @caller.data_from(peer, "hi")
+  }
+
+  expect action == :to_caller(@path.address(), frame)
+}
+
+fn World.caller_sends(edit self, frame: [u8], meant_for: Friend?, from: Place) {
+  action = @relay.from_caller(from.address(), frame, @now).action
+  if from != @path or @now >= @ends {
+    expect action is :turn_away(_, notice) and notice.size <= frame.size
+  } else if meant_for is some(friend) and @heard.has(friend) {
+    expect action == :to_peer(0, friend.address(), ['y', 'o'])
+  } else {
+    expect action is :drop(_)
+  }
+}
+
+fn World.play(edit self, event: Event) {
+  match event {
+    :wait(pause, renews_first) => {
+      if renews_first { @ask(:renew, @path) }
+      @now += pause.time
+      for friend in Friend.all {
+        if not @is_invited(friend.endpoint()) { @heard.swap_remove(friend) }
+      }
+    }
+    :ask(wish, from) => @ask(wish, from)
+    :roam(to) => {
+      @ask(:renew, to)
+      @ask(:move(to), to)
+    }
+    :hold_back(wish) => _ = @write(wish)
+    :deliver_old(age, from) => if @requests.size > 0 {
+      @deliver(@requests[@requests.size - 1 - age % @requests.size], from)
+    }
+    :friend_sends(friend) => @friend_sends(friend)
+    :send_to(friend, from) => @caller_sends(@caller.data_to(friend.endpoint(), "yo"), friend, from)
+    :send_on(number, from) => {
+      live = @bindings(10m)
+      friend = Friend.all.first_where(each => live.has((number.channel(), each.endpoint())))
+      @caller_sends(@caller.on_channel(number.channel(), "yo"), friend, from)
+    }
+  }
+}
+
+test "the relay agrees with the model, whatever the network does" (events: List<Event>) {
+  var world = World()
+  for event in events { world.play(event) }
+}
+
+// Short random lists seldom get as far as a number's rest, so this one keeps a session busy for
+// hours.
+test "the relay agrees with the model through a long call" {
+  var world = World(), rng = random.new(each(u64(1), 2, 3))
+  for _ in 0..3000 {
+    friend = Friend.all[rng.below(2)]
+    number = Number.all[rng.below(2)]
+    place = if rng.below(4) == 0 { Place.all[rng.below(3)] } else { world.path }
+    world.play(match rng.below(9) {
+      0 => :wait(Pause.all[rng.below(4)], renews_first: true)
+      1 => :ask(:invite(friend), place)
+      2 => :ask(:bind(number, friend), place)
+      3 => :roam(place)
+      4 => :hold_back(:move(place))
+      5 => :deliver_old(u8(rng.below(4)), place)
+      6 => :friend_sends(friend)
+      7 => :send_to(friend, place)
+      else => :send_on(number, place)
+    })
+  }
+
+  expect world.now < world.ends and world.bound.size > 20
+}
