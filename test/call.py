@@ -1,0 +1,128 @@
+#!/usr/bin/env python3
+"""Runs the built relay on real sockets: its options, a call, the largest sizes and a full house."""
+import contextlib
+import os
+import random
+import socket
+import subprocess
+import sys
+
+sys.dont_write_bytecode = True
+DEMO = os.path.join(os.path.dirname(os.path.abspath(__file__)), "..", "demo")
+sys.path.insert(0, DEMO)
+from device import RENEW, Device, Refused, device_key
+
+PROGRAM, PORT = os.environ["PROGRAM"], int(os.environ["PORT"])
+RELAY = ("127.0.0.1", PORT)
+SECRET = "a secret for the script"
+ENVIRONMENT = {**os.environ, "RELAY_SECRET": SECRET}
+
+
+@contextlib.contextmanager
+def running_relay(addresses):
+    """Yields a list, which holds the log's lines once the relay has stopped."""
+    for _ in range(10):  # Another program may have one of the range's ports.
+        first = random.randrange(10_000, 30_000)
+        options = f"--host 127.0.0.1 --port {PORT} --first-port {first} --last-port {first + addresses - 1}"
+        relay = subprocess.Popen(
+            [PROGRAM, *options.split()], env=ENVIRONMENT, text=True,
+            stdout=subprocess.PIPE, stderr=subprocess.PIPE,
+        )
+        if relay.stdout.readline().startswith("listening"):
+            break
+        complaint = relay.communicate()[1]
+    else:
+        sys.exit(f"the relay didn't start: {complaint}")
+
+    log = []
+    try:
+        yield log
+    finally:
+        relay.terminate()
+        log.extend(relay.communicate(timeout=10)[1].splitlines())
+    assert relay.returncode == 0, log
+
+
+def join(name):
+    return Device(RELAY, name, device_key(SECRET, name))
+
+
+def open_peer():
+    peer = socket.socket(socket.AF_INET, socket.SOCK_DGRAM)
+    peer.bind(("127.0.0.1", 0))
+    peer.settimeout(5)
+    return peer
+
+
+def refusal_of(action):
+    try:
+        action()
+    except Refused as refused:
+        return refused.args[0]
+
+
+def check_options():
+    def exit_code(options, secret=SECRET):
+        environment = {**os.environ, "RELAY_SECRET": secret}
+        command = [PROGRAM, *options.split()]
+        return subprocess.run(command, env=environment, capture_output=True, timeout=10).returncode
+
+    assert exit_code("--host 127.0.0.1", secret="short") == 2
+    assert exit_code("--host 0.0.0.0") == 2
+    assert exit_code("--host 127.0.0.1 --first-port 9 --last-port 8") == 2
+    assert exit_code("--host 127.0.0.1 --port 20001") == 2
+    with open_peer() as taken:
+        port = taken.getsockname()[1]
+        assert exit_code(f"--host 127.0.0.1 --port {PORT} --first-port {port} --last-port {port}") == 1
+
+
+def check_demo():
+    with running_relay(2):
+        command = [sys.executable, os.path.join(DEMO, "device.py"), "127.0.0.1", str(PORT)]
+        printed = subprocess.check_output(command, env=ENVIRONMENT, text=True, timeout=30)
+    assert "on cellular, ann hears still there?" in printed, printed
+
+
+def check_sizes():
+    with running_relay(1) as log:
+        ann, peer = join("n" * 64), open_peer()
+        ann.invite(peer.getsockname())
+        peer.sendto(bytes(65_507), ann.address)
+        for payload in b"", os.urandom(65_486):
+            peer.sendto(payload, ann.address)
+            assert ann.receive() == (peer.getsockname(), payload)
+            ann.send(peer.getsockname(), payload)
+            assert peer.recvfrom(65_536) == (payload, ann.address)
+
+        ann.socket.send(b"")
+        ann.socket.send(b"\x13" + bytes(65_506))
+        assert refusal_of(lambda: ann.invite(*(("192.0.2.1", n) for n in range(255)))) == 4
+        assert ann.report()["too_large"] == 1
+    assert "bytes_to_peers=65486" in log[-1] and "dropped_malformed=1" in log[-1], log
+
+
+def check_full_house():
+    """Every address is in use with all the invitations that it can hold, and every caller moves."""
+    with running_relay(500) as log:
+        peer, devices = open_peer(), [join(f"device-{n}") for n in range(500)]
+        assert refusal_of(lambda: join("one too many")) == 2
+        for device in devices:
+            others = [("192.0.2.1", n) for n in range(63)]
+            device.invite(*others, peer.getsockname())
+            for n, endpoint in enumerate([*others, peer.getsockname()]):
+                device.bind(0x7FFF - n, endpoint)
+            device.change_network()
+            device.ask(RENEW)
+
+        for start in range(0, 500, 50):
+            for device in devices[start:start + 50]:
+                peer.sendto(device.port, device.address)
+            for device in devices[start:start + 50]:
+                assert device.receive() == (0x7FFF - 63, device.port)
+    assert "sessions=500" in log[-1] and "packets_from_peers=500" in log[-1], log
+
+
+check_options()
+check_demo()
+check_sizes()
+check_full_house()
