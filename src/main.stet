@@ -22,7 +22,7 @@ type RelayPort = u16 where it >= 1
 
 data Options is cli.Cli {
   host: net.Host,  // the address to listen on
-  port: net.Port = 7400,  // where devices send their requests and their data
+  port: net.Port = 7400,  // where devices send their requests and data (7400 by default)
   first_port: RelayPort = 20_000,  // the first port to give out as a relay address
   last_port: RelayPort = 20_499,  // the last one
   public: addr.Addr?,  // the IP address at which peers reach this machine, if it isn't --host
@@ -34,6 +34,7 @@ fn read_addresses(options: Options) -> Addresses {
     fail cli.invalid("relay", "--last-port is below --first-port")
   }
 
+  if options.port.number() == 0 { fail cli.invalid("relay", "--port can't be 0") }
   if first_port <= options.port.number() <= last_port {
     fail cli.invalid("relay", "--port is one of the relay addresses")
   }
@@ -58,14 +59,14 @@ fn log_traffic_regularly() {
   while tasks.sleep(report_interval) is :woke { server.log_traffic() }
 }
 
-// The exit code is 2 for a bad option, and 1 for any other failure.
+// The exit code is 0 after a shutdown, and 2 for a bad option.
 fn main() -> u8 {
   options = cli.read<Options>("relay")
   addresses = read_addresses(options)
   secret = read_secret()
   _serving = serving.begin()
   sockets = Sockets.open(options.host, options.port, addresses)
-  Console.line("listening on {options.host}:{options.port}")
+  Console.line("listening on {options.host} port {options.port}")
   with Hub = Relay(addresses, secret.expose(), Random.bytes(32), Clock.monotonic()) {
     was_told_to_stop = tasks.cancel_when(
       () => {

@@ -71,6 +71,7 @@ def check_options():
     assert exit_code("--host 0.0.0.0") == 2
     assert exit_code("--host 127.0.0.1 --first-port 9 --last-port 8") == 2
     assert exit_code("--host 127.0.0.1 --port 20001") == 2
+    assert exit_code("--host 127.0.0.1 --port 0") == 2
     with open_peer() as taken:
         port = taken.getsockname()[1]
         assert exit_code(f"--host 127.0.0.1 --port {PORT} --first-port {port} --last-port {port}") == 1
