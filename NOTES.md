@@ -2,7 +2,7 @@
 
 ## Open questions about the spec
 - **Does it have to be TURN?** The spec names no wire format, and TURN has no challenge for a new
-  address. The relay has a small protocol of its own, so TURN clients can't use it.
+  address. The relay has a protocol of its own (PROTOCOL.md), so TURN clients can't use it.
 - **Is a peer an "unconfirmed address"?** Peers send plain UDP, so they can't answer a challenge. A
   peer counts as confirmed once a caller has invited it and a packet has come from it. Until then it
   is sent nothing. So a peer has to speak first, unless it's another address of this relay, and two
@@ -17,7 +17,16 @@
 1. I never get a packet from a peer that I haven't invited, or whose invitation has expired.
 2. An address that isn't confirmed is never sent more bytes than it has sent.
 3. My session moves only when I answer a challenge from the new address.
-4. A delayed or replayed request never moves my session back, or changes anything else.
+4. A request that was replayed, or overtaken by a later one, never moves my session back or changes it.
 5. A channel number rests before it means another peer, so a late packet can't reach the wrong one.
 6. My relay address is mine alone until it expires, and it rests before anyone else gets it.
-7. Every packet is reported, either as carried or as dropped with a reason.
+7. Every packet that the relay reads is reported, either as carried or as dropped with a reason.
+
+## Other rules
+PROTOCOL.md has the lifetimes, quotas and sizes.
+- Every relay address is opened at the start, so the relay won't start if one of its ports is taken.
+- A new session gets the lowest port that's free and has rested.
+- A restart forgets which addresses were resting, along with the sessions.
+- A packet from the network whose source is one of the relay's own addresses is dropped as not invited.
+- A session that has ended refuses `report` too, so a device asks for that before `release`.
+- The log's totals count from the start, and leave out any reason that has had no drops.
