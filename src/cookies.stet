@@ -1,11 +1,10 @@
 // The challenge for an address is a cookie that's sent there and nowhere else, so a device that
 // returns it can receive at that address. Nothing is stored for a challenge, so forged requests
 // can't fill a table or push out a real device's challenge.
-import arrays
 import net
 import sha256
 import ./signing { SigningKey }
-import ./wire { Cookie }
+import ./wire { Cookie, Salt }
 
 const cookie_lifetime = 10s
 
@@ -37,5 +36,15 @@ fn Cookies.dated(self, address: net.Peer, issued_ms: u64) -> Cookie {
 
   subject.put_be32(address.zone)
   tag = @key.tag(subject)
-  arrays.filled_by(i => if i < date.size { date[i] } else { tag[i - date.size] })
+  var cookie: Cookie = [0; 24]
+  for i, byte in date { cookie[i] = byte }
+  for i, byte in tag { cookie[date.size + i] = byte }
+  cookie
+}
+
+// A cookie's tag is fresh, so a device that uses a nonce again still gets a new session key.
+pub fn salt_from(cookie: Cookie) -> Salt {
+  var salt: Salt = [0; 16]
+  for i, byte in cookie[8..] { salt[i] = byte }
+  salt
 }

@@ -2,10 +2,9 @@
 part relay_terms
 
 import addr { Endpoint }
-import arrays
 import net
 import ./addresses { Addresses }
-import ./cookies { Cookies }
+import ./cookies { Cookies, salt_from }
 import ./session { Origin, Session }
 import ./signing { SigningKey }
 import ./traffic { Fate, Reason, Traffic }
@@ -305,13 +304,7 @@ fn Relay.allocate(
   if held >= max_addresses_per_device { return :refused(:too_many_sessions) }
   free = @sessions.find_where(entry => is_free(entry, now)) else return :refused(:relay_full)
 
-  // The cookie's tag is fresh, so a device that uses a nonce again still gets a new session key.
-  origin = Origin {
-    device: request.device,
-    nonce,
-    salt: arrays.filled_by(i => request.cookie[8 + i]),
-  }
-
+  origin = Origin { device: request.device, nonce, salt: salt_from(request.cookie) }
   @sessions[free] = Session(origin, key, sender, now)
   :allocated(@addresses.at(free), origin.salt)
 }

@@ -1,6 +1,5 @@
 // Keys, and the tags that they put on messages. The operator's secret gives each device a key,
 // and that gives each session one. No key is ever sent over the network.
-import arrays
 import sha256
 
 pub const tag_size = 16
@@ -23,7 +22,9 @@ fn SigningKey.derive(self, purpose: Str, subject: [u8]) -> SigningKey {
 
 pub fn SigningKey.tag(self, message: [u8]) -> [u8; tag_size] {
   sum = sha256.hmac_bytes(@bytes, message)
-  arrays.filled_by(i => sum[i])
+  var tag: [u8; tag_size] = [0; tag_size]
+  for i in 0..tag_size { tag[i] = sum[i] }
+  tag
 }
 
 // Returns whether the datagram ends with this key's tag for the rest of it.
