@@ -34,10 +34,10 @@ forwarded over 200,000 voice-sized packets a second in 4 MB of memory.
 
 ## What's proved
 These hold for every datagram, given what the parser, the signature check and the cookie check say
-of it. Those three are only tested.
+of it. Those three are only tested, as is the loop that reads the sockets.
 
-- A peer's packet reaches a caller only while that peer is invited and the session is live. If it
-  fits, it then does go, whole, to the session's confirmed address.
+- A peer's packet reaches a caller only while that peer is invited and the session is live. It's
+  then sent whole to the session's confirmed address, unless it's too large or forges a relay address.
 - Only a signed, fresh `invite` that lists a peer invites it, and for 5 minutes.
 - A caller's data leaves only if it came from the confirmed address, and only for the invited peer
   that it named.
@@ -48,7 +48,8 @@ of it. Those three are only tested.
   number leaves the session as it was, apart from its counts. So a delayed one can't move it back.
 - A channel carries only its own peer's packets. Its number isn't bound to another peer, and a relay
   address isn't given to another session, until 5 minutes after it has expired.
-- Each decision about a datagram adds one to exactly one of the relay's packet counts.
+- Each decision about a datagram is recorded once, and adds one to the sum of the relay's counts of
+  requests, packets and drops.
 - No index or sum can crash the relay. It checks a few assumptions as it runs, and would stop if one
   failed: that the clock doesn't go back, a datagram has a sender, a slot exists, and no count passes
   2^63.

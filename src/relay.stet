@@ -70,6 +70,13 @@ pub fn Relay.from_caller(edit self, sender: net.Peer, datagram: [u8], now: Monot
     }
   }
 
+  // A request that was replayed or overtaken changes nothing.
+  claim if wire.parse(datagram) is some(:request(header, _))
+      and (old self).session_at(Int(header.port) - @addresses.first_port) is some(before)
+      and header.number <= before.last_number {
+    @has_same_terms(old self)
+  }
+
   // Neither an address nor a channel number has its rest cut short.
   claim every slot in 0..@addresses.count {
     if (old self).session_at(slot) is some(before) and now < before.expires + 5m {

@@ -50,8 +50,8 @@ fn Sockets.perform(self, sender: net.Peer, step: Step) {
 
 // Returns false if the system refused the action's datagram.
 fn Sockets.send(self, sender: net.Peer, action: Action) -> Bool {
-  // What the rules decided is all that's sent.
-  claim Udp.reply.calls.size <= 1
+  // What the rules decided is sent, and nothing else is.
+  claim Udp.reply.calls.size == if action is :drop(_) | :to_neighbor(_, _, _) { 0 } else { 1 }
   claim before Udp.reply(_, to, bytes) {
     match action {
       :drop(_) | :to_neighbor(_, _, _) => false
