@@ -70,9 +70,25 @@ pub fn Relay.from_caller(edit self, sender: net.Peer, datagram: [u8], now: Monot
     }
   }
 
+  // A request without the right signature changes nothing, and gets no reply. Nor does any other
+  // datagram change anything.
+  claim if not (old self).is_signed_request(datagram) {
+    identical(self, old self)
+      and (result.action is :drop(_) or wire.parse(datagram) is some(:data(_, _, _)))
+  }
+
+  // A request changes only the session that it names, or else starts one at a free address.
+  claim every slot in 0..@addresses.count {
+    identical(@session_at(slot), (old self).session_at(slot)) or match wire.parse(datagram) {
+      some(:request(header, _)) => header.port == @addresses.first_port + slot
+      some(:allocate(_, _)) => (old self).has_rested(slot, now)
+      else => false
+    }
+  }
+
   // A request that was replayed or overtaken changes nothing.
   claim if wire.parse(datagram) is some(:request(header, _))
-      and (old self).session_at(Int(header.port) - @addresses.first_port) is some(before)
+      and (old self).session_on(header.port) is some(before)
       and header.number <= before.last_number {
     @has_same_terms(old self)
   }

@@ -256,6 +256,31 @@ fn Bench.join_with_peer(edit self, name: Str) -> Caller {
   caller
 }
 
+test "a request of any kind that's signed with another key gets no reply, and changes nothing" {
+  var bench = Bench(), ann = bench.join_with_peer("ann"), bo = bench.join("bo")
+  bench.now += 1m
+  cookie = bench.cookie_at(edit ann, cellular())
+  asks: List<Ask> = [
+    :renew,
+    :release,
+    :invite([peer_address(2)]),
+    :bind(0x4000, peer_address(1)),
+    :move(cookie),
+    :report,
+  ]
+  keys = [bo.key, device_key("ann")]
+  var forger = Caller { address: ann.address, key: keys[each(0..2)], number: 1000 }
+  forged = forger.request(asks[each(0..6)])
+  expect bench.send(forged, each(home(), cellular())) == :drop(:bad_signature)
+
+  expect bench.peer_sends(peer(1), ann) == :to_caller(home(), ann.data_from(peer_address(1), "hi"))
+  expect bench.peer_sends(peer(2), ann) == :drop(:not_invited)
+
+  // The session ends when it would have, and a number below the forger's still gets a reply.
+  bench.now += 9m
+  expect bench.ask(edit ann, :renew) == :refused(1)
+}
+
 test "a session stays where it is until the new address answers its challenge" {
   var bench = Bench(), ann = bench.join_with_peer("ann")
   expect bench.ask(edit ann, :release, cellular()) is :challenge(_)

@@ -9,6 +9,25 @@ spec fn Relay.invited_until(self, slot: Int, peer: Endpoint) -> MonotonicTime? {
   (try @session_at(slot)).invitations.expiry_of(peer)
 }
 
+spec fn Relay.session_on(self, port: u16) -> Session? {
+  @session_at(Int(port) - @addresses.first_port)
+}
+
+// The slot has never been used, or its last session ended at least 5 minutes ago.
+spec fn Relay.has_rested(self, slot: Int, now: MonotonicTime) -> Bool {
+  not (@session_at(slot) is some(session) and now < session.expires + 5m)
+}
+
+// The datagram is a request, signed by the device or the session that it names.
+spec fn Relay.is_signed_request(self, datagram: [u8]) -> Bool {
+  match wire.parse(datagram) {
+    some(:allocate(_, request)) => @secret.for_device(request.device).has_signed(datagram)
+    some(:request(header, _)) =>
+      @session_on(header.port) is some(session) and session.key.has_signed(datagram)
+    else => false
+  }
+}
+
 // A packet is passed on exactly when its sender is invited and it fits. It then goes whole to the
 // session's confirmed address, and otherwise nothing is sent to anybody.
 spec fn Relay.is_right_for_packet(

@@ -21,6 +21,8 @@ fn SigningKey.derive(self, purpose: Str, subject: [u8]) -> SigningKey {
 }
 
 pub fn SigningKey.tag(self, message: [u8]) -> [u8; tag_size] {
+  claim result[..] == sha256.hmac_bytes(@bytes, message)[..16]
+
   sum = sha256.hmac_bytes(@bytes, message)
   var tag: [u8; tag_size] = [0; tag_size]
   for i in 0..tag_size { tag[i] = sum[i] }
@@ -29,6 +31,12 @@ pub fn SigningKey.tag(self, message: [u8]) -> [u8; tag_size] {
 
 // Returns whether the datagram ends with this key's tag for the rest of it.
 pub fn SigningKey.has_signed(self, datagram: [u8]) -> Bool {
+  // The whole tag is checked, and it covers every other byte.
+  claim result
+    == (datagram.size >= 16
+      and datagram[datagram.size - 16..]
+        == sha256.hmac_bytes(@bytes, datagram[..datagram.size - 16])[..16])
+
   end = datagram.size - tag_size
   end >= 0 and sha256.constant_time_eq(@tag(datagram[..end]), datagram[end..])
 }
