@@ -1,6 +1,7 @@
 // The challenge for an address is a cookie that's sent there and nowhere else, so a device that
 // returns it can receive at that address. Nothing is stored for a challenge, so forged requests
 // can't fill a table or push out a real device's challenge.
+import addr
 import net
 import sha256
 import ./signing { SigningKey }
@@ -12,6 +13,8 @@ pub type Cookies { key: SigningKey, started: MonotonicTime }
 
 // `seed` has to be random, so that cookies don't outlive the process whose clock they're dated by.
 pub fn Cookies.new(seed: [u8], now: MonotonicTime) -> Cookies {
+  claim result.key == SigningKey.of_secret(seed)
+
   Cookies { key: SigningKey.of_secret(seed), started: now }
 }
 
@@ -20,9 +23,22 @@ pub fn Cookies.issue(self, address: net.Peer, now: MonotonicTime) -> Cookie {
 }
 
 pub fn Cookies.confirms(self, cookie: Cookie, address: net.Peer, now: MonotonicTime) -> Bool {
+  // It's this relay's cookie for this address, and is less than 10 seconds old.
+  claim if result {
+    cookie.be64(0) is some(date)
+      and (now - @started).ms() < date + 10_000
+      and @key.is_tag_of(cookie[8..], cookie[..8] + bytes_of_sender(address))
+  }
+
   issued_ms = cookie.be64(0) else return false
   age = now - @started - Duration.from_ms(Int.of(issued_ms) else return false)
   age < cookie_lifetime and sha256.constant_time_eq(cookie, @dated(address, issued_ms))
+}
+
+spec fn bytes_of_sender(sender: net.Peer) -> [u8] {
+  zone = big_endian_bytes(sender.zone, 4)
+  endpoint = sender.endpoint() else return zone
+  addr.bytes_of(endpoint.address) + big_endian_bytes(endpoint.port, 2) + zone
 }
 
 // A cookie is its date, and then a tag for that date and the address.

@@ -10,10 +10,16 @@ import serving
 import settings
 import tasks
 import ./addresses { Addresses }
+import ./cookies
 import ./relay { Relay }
 import ./server { Hub, Sockets }
 
 claim never uses Udp.reply except [server.Sockets.send]
+
+// Nobody can work out a cookie that they weren't sent, since its key is drawn at each start.
+claim before cookies.Cookies.new(seed, _) {
+  any Random.bytes(count) returned drawn { count >= 32 and drawn == seed }
+}
 
 const min_secret_size = 16
 const report_interval = 1m

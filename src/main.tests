@@ -2,7 +2,7 @@
 import addr { Endpoint }
 import tasks
 import server/scenarios {
-  checkpoint, send_sigterm, udp_connect_to, udp_listen_at, wait, write_bytes,
+  checkpoint, kill, send_sigterm, start, udp_connect_to, udp_listen_at, wait, write_bytes,
 }
 import ./device {
   Answer, Ask, Caller, allocate_request, device_key, no_cookie, read_reply, secret, signed,
@@ -12,20 +12,19 @@ with scenarios
 
 const main_port: net.Port = 8090
 
+fn start_relay(options: Str = "--host 127.0.0.1") {
+  start("{options} --port 8090 --last-port 20003".words().map(word => copy word))
+}
+
+fn with_machine(scene: fn()) {
+  scenarios.run(main, autostart: false, settings: ["RELAY_SECRET={secret}"], scene)
+}
+
 fn with_server(scene: fn()) {
-  scenarios.run(
-    main,
-    settings: [
-      "RELAY_SECRET={secret}",
-      "--host",
-      "127.0.0.1",
-      "--port",
-      "8090",
-      "--last-port",
-      "20003",
-    ],
-    scene,
-  )
+  with_machine(() => {
+    start_relay()
+    scene()
+  })
 }
 
 // Sends a datagram from the named socket, and returns the next one that arrives there, if any.
@@ -126,6 +125,20 @@ test "a request for an address is challenged, in fewer bytes than it had" {
     reply = send("home", request)
     expect read_reply(device_key("ann"), request, reply) is :challenge(_)
     expect reply.size <= request.size
+  })
+}
+
+test "a cookie from one run of the relay is no use in the next" {
+  with_server(() => {
+    key = device_key("ann")
+    :challenge(cookie) =
+      exchange("ann", key, allocate_request("ann", 1, no_cookie)) else panic("no challenge")
+    kill()
+    start_relay()
+
+    // The new challenge has the same date and address, so only its key can tell them apart.
+    expect exchange("ann", key, allocate_request("ann", 1, cookie)) is :challenge(fresh)
+      and fresh[..8] == cookie[..8]
   })
 }
 

@@ -47,6 +47,8 @@ pub fn Relay.new(addresses: Addresses, secret: [u8], seed: [u8], now: MonotonicT
 
 // Handles a datagram that arrived at the main port.
 pub fn Relay.from_caller(edit self, sender: net.Peer, datagram: [u8], now: MonotonicTime) -> Step {
+  claim @addresses == old @addresses and @secret == old @secret and @cookies == old @cookies
+
   // An address that isn't a session's confirmed one gets at most one reply, and no larger.
   claim result.action is not :to_caller(_, _)
   claim if result.action is :answer(reply) | :turn_away(_, reply) {
@@ -55,7 +57,6 @@ pub fn Relay.from_caller(edit self, sender: net.Peer, datagram: [u8], now: Monot
   }
 
   // Until its address has rested, a session keeps its slot, and only its caller can move it.
-  claim @addresses == old @addresses
   claim every slot in 0..@addresses.count {
     if (old self).session_at(slot) is some(before) and now < before.expires + 5m {
       @session_at(slot) is some(after)
@@ -307,6 +308,8 @@ fn Relay.allocate(
   request: Allocate,
   now: MonotonicTime,
 ) -> Reply {
+  claim if result is :challenge(cookie) { cookie == @cookies.issue(sender, now) }
+
   if not @cookies.confirms(request.cookie, sender, now) {
     return :challenge(@cookies.issue(sender, now))
   }

@@ -101,6 +101,9 @@ pub fn Session.handle(
   claim @last_number >= old @last_number
   claim if result is some(:done) { @last_number == number }
 
+  // Nobody is sent another address's cookie.
+  claim if result is some(:challenge(cookie)) { cookie == cookies.issue(sender, now) }
+
   // A move needs the answer to a challenge, and makes every earlier request stale.
   claim if @path != old @path {
     @path == sender and @last_number == number and answers_challenge(command, cookies, sender, now)

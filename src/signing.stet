@@ -20,6 +20,10 @@ fn SigningKey.derive(self, purpose: Str, subject: [u8]) -> SigningKey {
   SigningKey { bytes: sha256.hmac_bytes(@bytes, concat([purpose, subject])) }
 }
 
+pub spec fn SigningKey.is_tag_of(self, tag: [u8], message: [u8]) -> Bool {
+  tag == sha256.hmac_of(@bytes, message)[..16]
+}
+
 pub fn SigningKey.tag(self, message: [u8]) -> [u8; tag_size] {
   claim result[..] == sha256.hmac_bytes(@bytes, message)[..16]
 
