@@ -112,6 +112,20 @@ test "two callers of one relay can talk once each has invited the other" {
   })
 }
 
+test "a packet between two callers is in each one's report, as sent and as received" {
+  with_server(() => {
+    var ann = join("ann"), bo = join("bo")
+    expect ask("ann", edit ann, :invite([bo.address])) == :done
+    expect send("ann", ann.data_to(bo.address, "early")).is_empty()
+    expect ask("bo", edit bo, :invite([ann.address])) == :done
+    expect send("ann", ann.data_to(bo.address, "hi")).is_empty()
+    expect receive("bo") == bo.data_from(ann.address, "hi")
+
+    expect ask("ann", edit ann, :report) == :report([1, 2, 7, 0, 0, 0, 0, 0, 0, 0, 0, 0, 0, 0, 0])
+    expect ask("bo", edit bo, :report) == :report([1, 0, 0, 1, 2, 0, 0, 0, 0, 0, 0, 1, 0, 0, 0])
+  })
+}
+
 test "callers that ask at the same time get different addresses" {
   with_server(() => {
     ports = simulate(only: [], () => tasks.map_index(4, i => join("device-{i}").address.port))
@@ -165,6 +179,22 @@ test "the totals are logged each minute, and at a shutdown" {
     expect send("stranger", [0]).is_empty()
     send_sigterm()
     expect since.was_logged("{carried} dropped_malformed=1 dropped_not_invited=1")
+  })
+}
+
+test "the log doesn't count a session that was released or has expired, while its address rests" {
+  with_server(() => {
+    var ann = join("ann")
+    _ = join("bo")
+    expect ask("ann", edit ann, :release) == :done
+    released = checkpoint()
+    wait(1m)
+    expect released.was_logged("traffic sessions=1 ")
+
+    wait(9m)
+    expired = checkpoint()
+    wait(1m)
+    expect expired.was_logged("traffic sessions=0 ")
   })
 }
 

@@ -137,6 +137,13 @@ pub fn Relay.from_caller(edit self, sender: net.Peer, datagram: [u8], now: Monot
       and @may_send(sender, datagram, slot, @addresses.at(neighbor), payload, now)
   }
 
+  // A datagram counts toward the session that it names, and only once it's recorded.
+  claim result.slot == @slot_named_by(wire.parse(datagram))
+  claim @has_same_counts(old self, now)
+  claim if result.action is :to_peer(_, _, payload) | :to_neighbor(_, _, payload) {
+    result.payload_size == payload.size
+  }
+
   match wire.parse(datagram) else return Step { action: :drop(:malformed) } {
     :allocate(header, request) => {
       key = @secret.for_device(request.device)
@@ -175,7 +182,8 @@ pub fn Relay.from_peer(
       result.action is :drop(_)
     }
 
-  claim @has_same_terms(old self)
+  claim @has_same_terms(old self) and @has_same_counts(old self, now)
+  claim result.counts_toward(slot, payload)
 
   if slot >= @addresses.count { unknown_slot() }
   peer = sender.endpoint() else panic("a UDP datagram has a sender")
@@ -199,6 +207,7 @@ pub fn Relay.from_neighbor(
   now: MonotonicTime,
 ) -> Step {
   claim @is_right_for_packet(result.action, slot, @addresses.at(neighbor), payload, now)
+  claim result.counts_toward(slot, payload)
 
   if max(slot, neighbor) >= @addresses.count { unknown_slot() }
   action = @route_to_caller(slot, @addresses.at(neighbor), payload, now)
@@ -210,6 +219,18 @@ pub fn Relay.record(edit self, step: Step, was_sent: Bool) {
   claim @totals.datagram_count() == (old @totals).datagram_count() + 1
   claim @has_same_terms(old self)
 
+  // It's added to the totals and to its own session's report, and to nobody else's.
+  claim @totals.has_added(step.fate(was_sent), old @totals)
+  claim every slot in 0..@addresses.count {
+    if (old self).session_at(slot) is some(before) and @session_at(slot) is some(after) {
+      if step.slot == slot {
+        after.traffic.has_added(step.fate(was_sent), before.traffic)
+      } else {
+        after.traffic == before.traffic
+      }
+    }
+  }
+
   fate = step.fate(was_sent)
   @totals.record(fate)
   slot = step.slot else return
@@ -220,6 +241,18 @@ pub fn Relay.record(edit self, step: Step, was_sent: Bool) {
 fn unknown_slot() -> never { panic("every slot comes from this relay's addresses") }
 
 fn Step.fate(self, was_sent: Bool) -> Fate {
+  // Only what was really sent is reported as carried, and it's never reported as dropped.
+  claim match result {
+    :answered => was_sent and @action is :answer(_)
+    :from_peer(size) => was_sent and size == @payload_size and @action is :to_caller(_, _)
+    :to_peer(size) =>
+      was_sent and size == @payload_size and @action is :to_peer(_, _, _) | :to_neighbor(_, _, _)
+    :dropped(reason) => match @action {
+      :drop(given) | :turn_away(given, _) => reason == given
+      else => not was_sent and reason is :send_failed
+    }
+  }
+
   match @action {
     :drop(reason) | :turn_away(reason, _) => :dropped(reason)
     _ if not was_sent => :dropped(:send_failed)
@@ -232,6 +265,9 @@ fn Step.fate(self, was_sent: Bool) -> Fate {
 pub data Report { live_sessions: Int, totals: Traffic }
 
 pub fn Relay.report(self, now: MonotonicTime) -> Report {
+  claim result.totals == @totals
+  claim result.live_sessions == @sessions.count(entry => entry is some(held) and now < held.expires)
+
   live_sessions = @sessions.count(entry => entry is some(session) and session.is_live(now))
   Report { live_sessions, totals: @totals }
 }

@@ -85,6 +85,26 @@ spec fn Relay.has_same_terms(self, before: Relay) -> Bool {
   }
 }
 
+// No count has changed, except that a new session's start from zero.
+spec fn Relay.has_same_counts(self, before: Relay, now: MonotonicTime) -> Bool {
+  @totals == before.totals and every slot in 0..@addresses.count {
+    @session_at(slot)?.traffic == before.session_at(slot)?.traffic
+      or (before.has_rested(slot, now) and @session_at(slot)?.traffic == Traffic {})
+  }
+}
+
+spec fn Step.counts_toward(self, slot: Size, payload: [u8]) -> Bool {
+  @slot == slot and (@action is :drop(_) or @payload_size == payload.size)
+}
+
+spec fn Relay.slot_named_by(self, message: wire.Message?) -> Size? {
+  match message {
+    some(:request(Header { port, .. }, _)) | some(:data(port, _, _)) =>
+      @addresses.slot_of_port(port)
+    else => none
+  }
+}
+
 spec fn cookie_in(message: wire.Message?) -> wire.Cookie? {
   match message {
     some(:allocate(_, request)) => request.cookie

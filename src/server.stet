@@ -41,6 +41,23 @@ pub fn Sockets.serve(self) {
 fn Sockets.perform(self, sender: net.Peer, step: Step) {
   claim Hub.record.calls.size == if step.action is :to_neighbor(_, _, _) { 2 } else { 1 }
 
+  // Each step is recorded as it turned out: first this one, and then the neighbor's.
+  claim before Hub.record(recorded, was_sent) {
+    last Sockets.send(_, to, action) returned outcome
+      and (to == sender and action == recorded.action and outcome == was_sent)
+      and if Hub.record.calls.size == 0 {
+        recorded == step
+      } else {
+        last Hub.from_neighbor returned arrival and arrival == recorded
+      }
+  }
+
+  // A neighbor's packet arrives where it was sent, and under its real sender's address.
+  claim before Hub.from_neighbor(receiver, source, payload, _) {
+    step.action is :to_neighbor(slot, neighbor, sent)
+      and (receiver == neighbor and source == slot and payload == sent)
+  }
+
   Hub.record(step, @send(sender, step.action))
   if step.action is :to_neighbor(slot, neighbor, payload) {
     arrival = Hub.from_neighbor(neighbor, slot, payload, Clock.monotonic())
@@ -52,6 +69,7 @@ fn Sockets.perform(self, sender: net.Peer, step: Step) {
 fn Sockets.send(self, sender: net.Peer, action: Action) -> Bool {
   // What the rules decided is sent, and nothing else is.
   claim Udp.reply.calls.size == if action is :drop(_) | :to_neighbor(_, _, _) { 0 } else { 1 }
+  claim result == (Udp.reply never called or Udp.reply returned :sent)
   claim before Udp.reply(_, to, bytes) {
     match action {
       :drop(_) | :to_neighbor(_, _, _) => false

@@ -94,7 +94,8 @@ pub fn Session.handle(
   now: MonotonicTime,
 ) -> Reply? {
   // The one reply that's larger than a request goes only to the confirmed address.
-  claim if result is some(:report(_)) { sender == old @path }
+  claim if result is some(:report(counts)) { sender == old @path and counts == @traffic }
+  claim @traffic == old @traffic
 
   // A request that's no newer than one that was accepted changes nothing.
   claim if number <= old @last_number { result is none and identical(self, old self) }

@@ -33,11 +33,26 @@ pub spec fn Traffic.datagram_count(self) -> Int {
   @requests + @to_peers.packets + @from_peers.packets + @drops.sum()
 }
 
+spec fn one_if(condition: Bool) -> Int {
+  if condition { 1 } else { 0 }
+}
+
+// The counts for this fate have gone up by one datagram, and the others are as they were.
+pub spec fn Traffic.has_added(self, fate: Fate, before: Traffic) -> Bool {
+  @requests == before.requests + one_if(fate is :answered)
+    and @to_peers.packets == before.to_peers.packets + one_if(fate is :to_peer(_))
+    and @from_peers.packets == before.from_peers.packets + one_if(fate is :from_peer(_))
+    and @to_peers.bytes == before.to_peers.bytes + (if fate is :to_peer(size) { size } else { 0 })
+    and @from_peers.bytes
+      == before.from_peers.bytes + (if fate is :from_peer(size) { size } else { 0 })
+    and every reason: Reason {
+      @drops[Int(reason)] == before.drops[Int(reason)] + one_if(fate == :dropped(reason))
+    }
+}
+
 pub fn Traffic.record(edit self, fate: Fate) {
   claim @datagram_count() == (old self).datagram_count() + 1
-  claim @to_peers.bytes == old @to_peers.bytes + if fate is :to_peer(size) { size } else { 0 }
-  claim @from_peers.bytes == old @from_peers.bytes + if fate is :from_peer(size) { size } else { 0 }
-  claim if fate is :dropped(reason) { @drops[Int(reason)] == (old @drops)[Int(reason)] + 1 }
+  claim @has_added(fate, old self)
 
   match fate {
     :answered => increase(edit @requests, 1)
