@@ -35,6 +35,14 @@ data Options is cli.Cli {
 }
 
 fn read_addresses(options: Options) -> Addresses {
+  // Callers are given the address that peers can reach, and exactly the ports that were asked for.
+  claim if succeeds {
+    (if options.public is some(public) { result.host == public.unmapped() })
+      and result.first_port == options.first_port
+      and result.first_port + result.count - 1 == options.last_port
+      and not (options.first_port <= options.port.number() <= options.last_port)
+  }
+
   Options { first_port, last_port, .. } = options
   if last_port < first_port {
     fail cli.invalid("relay", "--last-port is below --first-port")

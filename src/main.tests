@@ -142,6 +142,23 @@ test "a request for an address is challenged, in fewer bytes than it had" {
   })
 }
 
+test "behind a NAT, callers are given the public address, and reach each other by it" {
+  with_machine(() => {
+    start_relay("--host {each("127.0.0.1", "0.0.0.0")} --public 203.0.113.1")
+    var ann = join("ann"), bo = join("bo")
+    expect "{ann.address}" == "203.0.113.1:20000" and "{bo.address}" == "203.0.113.1:20001"
+
+    expect ask("ann", edit ann, :invite([bo.address])) == :done
+    expect ask("bo", edit bo, :invite([ann.address])) == :done
+    expect send("ann", ann.data_to(bo.address, "hello")).is_empty()
+    expect receive("bo") == bo.data_from(ann.address, "hello")
+  })
+}
+
+test "without --public, callers are given the address that the relay listens on" {
+  with_server(() => { expect "{join("ann").address}" == "127.0.0.1:20000" })
+}
+
 test "a cookie from one run of the relay is no use in the next" {
   with_server(() => {
     key = device_key("ann")
