@@ -66,6 +66,10 @@ and a script that runs the built relay with every address in use.
 ## What it doesn't do
 - Data is neither signed nor encrypted. Someone who can forge a caller's or an invited peer's source
   address can inject packets, so protect the audio itself, as SRTP does.
+- The limit on bytes doesn't protect a peer that seems to have spoken. One packet with an invited
+  peer's source address, even an empty or a forged one, lets the caller send that peer any amount,
+  for as long as it renews the invitation. So a device that has a key and can forge one packet can
+  aim its own traffic at a stranger, though the relay sends no more than the device sends it.
 - Someone who can both read and outrun a device's packets can put themselves on its path.
 - Sessions are kept in memory, so a restart ends them. There's no limit on a session's bandwidth.
 - Datagrams that the system discards before the relay reads them, as in a flood, aren't counted.

@@ -18,6 +18,21 @@ pub spec fn Invitations.expiry_of(self, peer: Endpoint) -> MonotonicTime? {
   @by_peer.get(peer)?.expires
 }
 
+// Where the peer spoke from, if it has spoken under its invitation.
+pub spec fn Invitations.heard_from(self, peer: Endpoint) -> net.Peer? { @by_peer.get(peer)?.route }
+
+// Nobody new has been heard. A peer stays heard while it's invited, but has to speak again if it's
+// invited after a gap.
+pub spec fn Invitations.hears_nobody_new(self, before: Invitations, now: MonotonicTime) -> Bool {
+  every peer: Endpoint {
+    if before.expiry_of(peer) is some(expiry) and now < expiry {
+      @heard_from(peer) == before.heard_from(peer)
+    } else {
+      @heard_from(peer) is none or @by_peer.get(peer) == before.by_peer.get(peer)
+    }
+  }
+}
+
 pub fn Invitations.new() -> Invitations { Invitations {} }
 
 pub fn Invitations.admits(self, peer: Endpoint, now: MonotonicTime) -> Bool {
@@ -37,8 +52,14 @@ pub fn Invitations.invite(edit self, peers: [Endpoint], now: MonotonicTime) -> B
     peers.has(peer) or @expiry_of(peer) is none or @expiry_of(peer) == (old self).expiry_of(peer)
   }
 
+  claim @hears_nobody_new(old self, now)
+
   var updated = @by_peer.filter((_, invitation) => now < invitation.expires)
   for peer in peers {
+    invariant every other: Endpoint {
+      updated.get(other)?.route == if @admits(other, now) { @heard_from(other) } else { none }
+    }
+
     updated[peer] = Invitation {
       expires: now + invitation_lifetime,
       route: updated.get(peer)?.route,

@@ -91,7 +91,7 @@ pub fn Relay.from_caller(edit self, sender: net.Peer, datagram: [u8], now: Monot
   claim if wire.parse(datagram) is some(:request(header, _))
       and (old self).session_on(header.port) is some(before)
       and header.number <= before.last_number {
-    @has_same_terms(old self)
+    identical(self, old self) and result.action is :drop(_)
   }
 
   // Neither an address nor a channel number has its rest cut short.
@@ -127,9 +127,21 @@ pub fn Relay.from_caller(edit self, sender: net.Peer, datagram: [u8], now: Monot
     }
   }
 
+  // Nothing that a caller sends makes a peer count as having spoken.
+  claim every slot in 0..@addresses.count {
+    if @session_at(slot) is some(after) {
+      after.invitations.by_peer.is_empty()
+        or ((old self).session_at(slot) is some(before)
+          and after.key == before.key
+          and after.invitations.hears_nobody_new(before.invitations, now))
+    }
+  }
+
   // Data leaves unchanged, and only for the invited peer that its confirmed sender named.
   claim if result.action is :to_peer(slot, route, payload) {
-    route.endpoint() is some(peer) and @may_send(sender, datagram, slot, peer, payload, now)
+    route.endpoint() is some(peer)
+      and @heard_from(slot, peer) == route
+      and @may_send(sender, datagram, slot, peer, payload, now)
   }
 
   claim if result.action is :to_neighbor(slot, neighbor, payload) {
@@ -182,6 +194,17 @@ pub fn Relay.from_peer(
       result.action is :drop(_)
     }
 
+  // A peer has spoken once its own packet is passed on, and only to the session that got it.
+  claim every other in 0..@addresses.count {
+    every peer: Endpoint {
+      if other == slot and sender.endpoint() == peer and result.action is :to_caller(_, _) {
+        @heard_from(other, peer) == sender
+      } else {
+        @heard_from(other, peer) == (old self).heard_from(other, peer)
+      }
+    }
+  }
+
   claim @has_same_terms(old self) and @has_same_counts(old self, now)
   claim result.counts_toward(slot, payload)
 
@@ -218,6 +241,9 @@ pub fn Relay.from_neighbor(
 pub fn Relay.record(edit self, step: Step, was_sent: Bool) {
   claim @totals.datagram_count() == (old @totals).datagram_count() + 1
   claim @has_same_terms(old self)
+  claim every slot in 0..@addresses.count {
+    every peer: Endpoint { @heard_from(slot, peer) == (old self).heard_from(slot, peer) }
+  }
 
   // It's added to the totals and to its own session's report, and to nobody else's.
   claim @totals.has_added(step.fate(was_sent), old @totals)

@@ -165,6 +165,25 @@ test "a peer is sent nothing until it has spoken under its invitation" {
   expect bench.send(ann.data_to(peer_address(1), "yo")) == :drop(:peer_not_heard)
 }
 
+test "a peer has to speak to each session, and again after its invitation has lapsed" {
+  var bench = Bench(), ann = bench.join_with_peer("ann"), bo = bench.join_with_peer("bo")
+  _ = bench.peer_sends(peer(1), ann)
+  expect bench.send(bo.data_to(peer_address(1), "yo")) == :drop(:peer_not_heard)
+
+  bench.now += 5m
+  expect bench.ask(edit ann, :invite([peer_address(1)])) == :done
+  expect bench.send(ann.data_to(peer_address(1), "yo")) == :drop(:peer_not_heard)
+}
+
+// This is the limit of rule 2 that README.md admits.
+test "one empty packet from an invited peer lets the caller send it any amount" {
+  var bench = Bench(), ann = bench.join_with_peer("ann")
+  _ = bench.peer_sends(peer(1), ann, [])
+  for _ in 0..3 {
+    expect bench.send(ann.data_to(peer_address(1), "x".repeat(65_486))) is :to_peer(_, _, _)
+  }
+}
+
 test "an invitation lasts five minutes from its renewal, and traffic doesn't renew it" {
   var bench = Bench(), ann = bench.join("ann")
   _ = bench.ask(edit ann, :invite([peer_address(1), peer_address(2)]))

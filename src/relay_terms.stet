@@ -13,6 +13,10 @@ spec fn Relay.session_on(self, port: u16) -> Session? {
   @session_at(Int(port) - @addresses.first_port)
 }
 
+spec fn Relay.heard_from(self, slot: Int, peer: Endpoint) -> net.Peer? {
+  (try @session_at(slot)).invitations.heard_from(peer)
+}
+
 // The slot has never been used, or its last session ended at least 5 minutes ago.
 spec fn Relay.has_rested(self, slot: Int, now: MonotonicTime) -> Bool {
   not (@session_at(slot) is some(session) and now < session.expires + 5m)
@@ -54,6 +58,8 @@ spec fn Relay.is_right_for_packet(
   }
 }
 
+// The datagram is this payload for this peer, from the confirmed address of a session that has
+// invited it. The peer has spoken, unless it's another address of this relay.
 spec fn Relay.may_send(
   self,
   sender: net.Peer,
@@ -66,6 +72,7 @@ spec fn Relay.may_send(
   @session_at(slot) is some(session)
     and session.path == sender
     and session.has_invited(peer, now)
+    and (@heard_from(slot, peer) is not none or @addresses.slot_of(peer) is not none)
     and wire.parse(datagram) is some(:data(port, name, sent))
     and port == @addresses.first_port + slot
     and sent == payload

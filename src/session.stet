@@ -119,6 +119,8 @@ pub fn Session.handle(
   claim @key == old @key and @expires >= min(old @expires, now)
   claim @channels.keeps_numbers_of(old @channels, now)
 
+  claim @invitations.hears_nobody_new(old @invitations, now)
+
   // Only `invite` invites anybody.
   claim every peer: Endpoint {
     if @invitations.expiry_of(peer) is some(expiry)
