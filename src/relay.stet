@@ -87,12 +87,9 @@ pub fn Relay.from_caller(edit self, sender: net.Peer, datagram: [u8], now: Monot
     }
   }
 
-  // A request that was replayed or overtaken changes nothing.
-  claim if wire.parse(datagram) is some(:request(header, _))
-      and (old self).session_on(header.port) is some(before)
-      and header.number <= before.last_number {
-    identical(self, old self) and result.action is :drop(_)
-  }
+  // A request that was replayed or overtaken changes nothing, and gets no reply.
+  claim if (old self).is_stale_request(datagram) { identical(self, old self) }
+  claim if (old self).is_stale_request(datagram) { result.action is :drop(_) }
 
   // Neither an address nor a channel number has its rest cut short.
   claim every slot in 0..@addresses.count {

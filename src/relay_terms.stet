@@ -32,8 +32,15 @@ spec fn Relay.is_signed_request(self, datagram: [u8]) -> Bool {
   }
 }
 
+spec fn Relay.is_stale_request(self, datagram: [u8]) -> Bool {
+  wire.parse(datagram) is some(:request(header, _))
+    and @session_on(header.port) is some(session)
+    and header.number <= session.last_number
+}
+
 // A packet is passed on exactly when its sender is invited and it fits. It then goes whole to the
-// session's confirmed address, and otherwise nothing is sent to anybody.
+// session's confirmed address, behind a header that names that peer and the session's port.
+// Otherwise nothing is sent to anybody.
 spec fn Relay.is_right_for_packet(
   self,
   action: Action,
@@ -47,12 +54,8 @@ spec fn Relay.is_right_for_packet(
       and payload.size <= 65_486 {
     action is :to_caller(path, frame)
       and path == session.path
-      and frame.size > payload.size
-      and frame[frame.size - payload.size..] == payload
-      and (frame[0] == 0xa0
-        or (frame.be16(0) is some(number)
-          and wire.Channel.of(number) is some(channel)
-          and session.channels.binds(channel, peer, now)))
+      and session.is_name_of(session.name_of(peer, now), peer, now)
+      and frame == wire.header_from(session.name_of(peer, now), @addresses.at(slot).port) + payload
   } else {
     action is :drop(_)
   }
@@ -76,10 +79,7 @@ spec fn Relay.may_send(
     and wire.parse(datagram) is some(:data(port, name, sent))
     and port == @addresses.first_port + slot
     and sent == payload
-    and match name {
-      :address(named) => named == peer
-      :channel(channel) => session.channels.binds(channel, peer, now)
-    }
+    and session.is_name_of(name, peer, now)
 }
 
 // Every session has the same address, lifetime, invitations and channels as before.

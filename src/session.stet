@@ -58,7 +58,18 @@ pub spec fn Session.has_same_terms(self, before: Session) -> Bool {
     }
 }
 
+pub spec fn Session.is_name_of(self, name: PeerName, peer: Endpoint, now: MonotonicTime) -> Bool {
+  match name {
+    :address(named) => named == peer
+    :channel(channel) => @channels.binds(channel, peer, now)
+  }
+}
+
 pub fn Session.name_of(self, peer: Endpoint, now: MonotonicTime) -> PeerName {
+  // A peer that has a channel is always named by it.
+  claim result is :channel(_)
+    or every channel: wire.Channel { not @channels.binds(channel, peer, now) }
+
   if @channels.channel_of(peer, now) is some(channel) { :channel(channel) } else { :address(peer) }
 }
 

@@ -1,4 +1,6 @@
 // The protocol's datagrams as bytes. PROTOCOL.md describes them.
+part wire_terms
+
 import addr { Addr, Endpoint }
 import cursor { Cursor }
 import ./signing { SigningKey, tag_size }
@@ -172,6 +174,8 @@ pub fn signed_reply(key: SigningKey, header: Header, reply: Reply) -> List<u8> {
 
 // Wraps a peer's packet for the caller whose relay address has this port.
 pub fn data_frame(port: u16, peer: PeerName, payload: [u8]) -> List<u8> {
+  claim result == header_from(peer, port) + payload
+
   var bytes = List<u8>()
   match peer {
     :address(address) => {
@@ -199,6 +203,8 @@ pub fn lost_notice(port: u16) -> List<u8> {
 
 // An IPv4 address is written in its IPv4-mapped form.
 fn put_endpoint(edit bytes: List<u8>, endpoint: Endpoint) {
+  claim bytes == old bytes + endpoint_bytes(endpoint)
+
   (high, low) = match endpoint.address {
     :v4(number) => (u64(0), (u64(0xffff) << 32) | u64(number))
     :v6(high, low) => (high, low)
