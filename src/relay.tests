@@ -254,6 +254,25 @@ test "a number outside the channels' range is malformed" {
   expect bench.send(request) == :drop(:malformed)
 }
 
+test "a datagram that breaks its layout is malformed, even with a good signature" {
+  var bench = Bench(), ann = bench.join("ann")
+  port = ann.address.port
+  long_name = "n".repeat(65)
+  broken: List<List<u8>> = [
+    [],
+    copy ann.data_to(peer_address(1), [])[..20],
+    copy ann.on_channel(0x4000, [])[..3],
+    copy ann.request(:renew)[..63],
+    device.signed(ann.key, 0x17, port, 9, []),      // an unknown kind
+    device.signed(ann.key, 0x11, port, 9, [0, 1]),  // padding that isn't zeros
+    device.signed(ann.key, 0x13, port, 9, [3]),     // a list that runs into the tag
+    allocate_request("", 1, no_cookie),
+    allocate_request(long_name, 1, no_cookie),
+  ]
+
+  for datagram in broken { expect bench.send(datagram) == :drop(:malformed) }
+}
+
 fn Bench.cookie_at(edit self, edit caller: Caller, address: net.Peer) -> List<u8> {
   :challenge(cookie) = @ask(edit caller, :renew, address) else panic("no challenge")
   cookie

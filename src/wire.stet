@@ -70,6 +70,12 @@ pub fn parse(datagram: [u8]) -> Message? {
     datagram.size >= if message is :data(_, _, _) { 4 } else { min_request_size }
   }
 
+  claim if result is some(message) { is_layout_of(datagram, message) }
+
+  // No packet of data is turned away.
+  claim if datagram.size >= 4 and datagram[0] is 0x40..=0x7f { result is some(:data(_, _, _)) }
+  claim if datagram.size >= 21 and datagram[0] == 0x20 { result is some(:data(_, _, _)) }
+
   read_message(datagram) catch _ { return none }
 }
 
@@ -102,6 +108,14 @@ fn read_signed(datagram: [u8]) -> Message {
 }
 
 fn read_request(edit fields: Cursor) -> Message {
+  claim if succeeds {
+    match result {
+      :allocate(header, request) => is_allocate(old fields.rest, header, request)
+      :request(header, command) => is_request(old fields.rest, header, command)
+      :data(_, _, _) => false
+    }
+  }
+
   kind = fields.u8()
   header = Header { port: fields.be16(), number: fields.be64() }
   match kind {
@@ -120,8 +134,14 @@ fn read_request(edit fields: Cursor) -> Message {
 }
 
 fn read_cookie(edit fields: Cursor) -> Cookie {
+  claim if succeeds {
+    (old fields.rest).size >= 24
+      and result[..] == (old fields.rest)[..24]
+      and fields.rest == (old fields.rest)[24..]
+  }
+
   var cookie: Cookie = [0; 24]
-  for edit byte in cookie { byte = fields.u8() }
+  for i, byte in fields.bytes(24) { cookie[i] = byte }
   cookie
 }
 
@@ -134,12 +154,31 @@ fn read_name(edit fields: Cursor) -> List<u8> {
 fn read_channel(edit fields: Cursor) -> Channel { Channel.of(fields.be16()) else fail Malformed {} }
 
 fn read_peers(edit fields: Cursor) -> List<Endpoint> {
+  spec list = old fields.rest
+  claim if succeeds {
+    list.size > 0
+      and list[0] == result.size
+      and every i, peer in result { has_endpoint(list, 1 + 18 * i, peer) }
+  }
+
   var peers = List<Endpoint>()
-  for _ in 0..fields.u8() { peers.push(read_endpoint(edit fields)) }
+  for count in 0..fields.u8() {
+    invariant peers.size == count
+      and 1 + 18 * count <= list.size
+      and fields.rest == list[1 + 18 * count..]
+    invariant every i, peer in peers { has_endpoint(list, 1 + 18 * i, peer) }
+
+    peers.push(read_endpoint(edit fields))
+  }
+
   peers
 }
 
 fn read_endpoint(edit fields: Cursor) -> Endpoint {
+  claim if succeeds {
+    has_endpoint(old fields.rest, 0, result) and fields.rest == (old fields.rest)[18..]
+  }
+
   Endpoint { address: Addr.v6(fields.be64(), fields.be64()).unmapped(), port: fields.be16() }
 }
 
