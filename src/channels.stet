@@ -17,6 +17,7 @@ fn Binding.is_live(self, now: MonotonicTime) -> Bool { now < @expires }
 fn Binding.holds_number(self, now: MonotonicTime) -> Bool { now < @expires + channel_rest }
 
 pub type Channels { pub readonly by_number: Map<Channel, Binding> = Map() }
+  claim @by_number.size <= 256
 
 pub fn Channels.new() -> Channels { Channels {} }
 
@@ -32,6 +33,22 @@ pub spec fn Channels.keeps_numbers_of(self, before: Channels, now: MonotonicTime
       @by_number.get(channel) is some(kept)
         and kept.peer == was.peer
         and kept.expires >= min(was.expires, now + 10m)
+    }
+  }
+}
+
+// The table isn't full, the number has rested or is the peer's, and the peer has no other.
+pub spec fn Channels.has_room_for(
+  self,
+  channel: Channel,
+  peer: Endpoint,
+  now: MonotonicTime,
+) -> Bool {
+  @by_number.size < 256 and every number, binding in @by_number {
+    if number == channel {
+      binding.peer == peer or now >= binding.expires + 5m
+    } else {
+      binding.peer != peer or now >= binding.expires
     }
   }
 }
@@ -58,6 +75,7 @@ pub fn Channels.channel_of(self, peer: Endpoint, now: MonotonicTime) -> Channel?
 pub fn Channels.bind(edit self, channel: Channel, peer: Endpoint, now: MonotonicTime)
     fails Refusal {
   claim @keeps_numbers_of(old self, now)
+  claim if (old self).has_room_for(channel, peer, now) { succeeds }
   claim if succeeds {
     @by_number.get(channel) == Binding { peer, expires: now + 10m }
   }

@@ -10,6 +10,7 @@ const max_invitations = 64
 pub data Invitation { expires: MonotonicTime, route: net.Peer? = none }
 
 pub type Invitations { pub readonly by_peer: Map<Endpoint, Invitation> = Map() }
+  claim @by_peer.size <= 64
   claim every peer, invitation in @by_peer {
     if invitation.route is some(route) { route.endpoint() == peer }
   }
@@ -41,6 +42,7 @@ pub fn Invitations.admits(self, peer: Endpoint, now: MonotonicTime) -> Bool {
 
 // Invites or renews all of the peers. If that would be too many, it invites none and returns false.
 pub fn Invitations.invite(edit self, peers: [Endpoint], now: MonotonicTime) -> Bool {
+  claim if old @by_peer.size + peers.size <= 64 { result }
   claim if result {
     every peer in peers { @expiry_of(peer) == now + 5m }
   } else {
@@ -55,7 +57,8 @@ pub fn Invitations.invite(edit self, peers: [Endpoint], now: MonotonicTime) -> B
   claim @hears_nobody_new(old self, now)
 
   var updated = @by_peer.filter((_, invitation) => now < invitation.expires)
-  for peer in peers {
+  for done, peer in peers {
+    invariant updated.size <= @by_peer.size + done
     invariant every other: Endpoint {
       updated.get(other)?.route == if @admits(other, now) { @heard_from(other) } else { none }
     }

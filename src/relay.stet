@@ -5,7 +5,7 @@ import addr { Endpoint }
 import net
 import ./addresses { Addresses }
 import ./cookies { Cookies, salt_from }
-import ./session { Origin, Session }
+import ./session { Origin, Session, answers_challenge }
 import ./signing { SigningKey }
 import ./traffic { Fate, Reason, Traffic }
 import ./wire { Allocate, Command, Header, PeerName, Reply }
@@ -91,6 +91,20 @@ pub fn Relay.from_caller(edit self, sender: net.Peer, datagram: [u8], now: Monot
   claim if (old self).is_stale_request(datagram) { identical(self, old self) }
   claim if (old self).is_stale_request(datagram) { result.action is :drop(_) }
 
+  // A signed, fresh request is carried out if it's from the confirmed address, or moves it there.
+  claim if wire.parse(datagram) is some(:request(header, command))
+      and (old self).session_on(header.port) is some(before)
+      and before.key.has_signed(datagram)
+      and header.number > before.last_number
+      and now < before.expires
+      and (sender == before.path or answers_challenge(command, @cookies, sender, now)) {
+    result.action is :answer(_)
+      and @session_on(header.port) is some(after)
+      and after.path == sender
+      and after.last_number == header.number
+      and after.has_obeyed(command, before, now)
+  }
+
   // Neither an address nor a channel number has its rest cut short.
   claim every slot in 0..@addresses.count {
     if (old self).session_at(slot) is some(before) and now < before.expires + 5m {
@@ -144,6 +158,15 @@ pub fn Relay.from_caller(edit self, sender: net.Peer, datagram: [u8], now: Monot
   claim if result.action is :to_neighbor(slot, neighbor, payload) {
     neighbor < @addresses.count
       and @may_send(sender, datagram, slot, @addresses.at(neighbor), payload, now)
+  }
+
+  // And all such data does leave, unless it's too large.
+  claim every peer: Endpoint {
+    if wire.parse(datagram) is some(:data(port, _, payload))
+        and payload.size <= 65_486
+        and @may_send(sender, datagram, Int(port) - @addresses.first_port, peer, payload, now) {
+      result.action is :to_peer(_, _, _) | :to_neighbor(_, _, _)
+    }
   }
 
   // A datagram counts toward the session that it names, and only once it's recorded.
@@ -368,6 +391,30 @@ fn Relay.allocate(
   now: MonotonicTime,
 ) -> Reply {
   claim if result is :challenge(cookie) { cookie == @cookies.issue(sender, now) }
+
+  // The address in a reply is that of a live session, which this device asked for with this nonce.
+  claim if result is :allocated(address, salt) {
+    @addresses.slot_of(address) is some(slot)
+      and @session_at(slot) is some(given)
+      and given.origin == Origin { device: request.device, nonce, salt }
+      and (now < given.expires or given.expires == now + 10m)
+  }
+
+  // A new session lasts 10 minutes, and inherits nothing from the last one at its address.
+  claim every slot in 0..@addresses.count {
+    identical(@session_at(slot), (old self).session_at(slot))
+      or (@session_at(slot) is some(new)
+        and result == :allocated(@addresses.at(slot), new.origin.salt)
+        and new.key == key.for_session(nonce, new.origin.salt)
+        and new.expires == now + 10m
+        and new.invitations.by_peer.is_empty()
+        and new.channels.by_number.is_empty())
+  }
+
+  // The relay is only full if no address has rested.
+  claim if result is :refused(:relay_full) {
+    every slot in 0..@addresses.count { not @has_rested(slot, now) }
+  }
 
   if not @cookies.confirms(request.cookie, sender, now) {
     return :challenge(@cookies.issue(sender, now))

@@ -65,6 +65,26 @@ pub spec fn Session.is_name_of(self, name: PeerName, peer: Endpoint, now: Monoto
   }
 }
 
+// The command has had its effect, or it was one that a full table or a clash may refuse.
+pub spec fn Session.has_obeyed(
+  self,
+  command: Command,
+  before: Session,
+  now: MonotonicTime,
+) -> Bool {
+  opaque
+  match command {
+    :renew => @expires == now + 10m
+    :release => @expires == now
+    :invite(peers) => before.invitations.by_peer.size + peers.size > 64
+      or every peer in peers { @invitations.expiry_of(peer) == now + 5m }
+    :bind(channel, peer) => not (before.has_invited(peer, now)
+        and before.channels.has_room_for(channel, peer, now))
+      or @channels.binds(channel, peer, now)
+    :move(_) | :report => true
+  }
+}
+
 pub fn Session.name_of(self, peer: Endpoint, now: MonotonicTime) -> PeerName {
   // A peer that has a channel is always named by it.
   claim result is :channel(_)
@@ -125,6 +145,25 @@ pub fn Session.handle(
       and (old self).is_live(now)
       and answers_challenge(command, cookies, sender, now) {
     @path == sender
+  }
+
+  // A fresh request from the confirmed address is carried out, as is a move with its cookie. Each
+  // changes only what it's about.
+  claim if number > old @last_number
+      and now < old @expires
+      and (sender == old @path or answers_challenge(command, cookies, sender, now)) {
+    result is some(:done | :refused(_) | :report(_))
+      and @last_number == number
+      and @has_obeyed(command, old self, now)
+  }
+
+  claim command is :renew | :release or @expires == old @expires
+  claim command is :invite(_) or identical(@invitations, old @invitations)
+  claim command is :bind(_, _) or identical(@channels, old @channels)
+
+  // Nothing brings an ended session back, and nobody else's address can command a live one.
+  claim if now >= old @expires or (sender != old @path and command is not :move(_)) {
+    identical(self, old self)
   }
 
   claim @key == old @key and @expires >= min(old @expires, now)
