@@ -14,7 +14,10 @@ import ./cookies
 import ./relay { Relay }
 import ./server { Hub, Sockets }
 
+// There's one way out, and all that takes it is recorded.
 claim never uses Udp.reply except [server.Sockets.send]
+claim never uses Udp.reply_all
+claim never uses server.Sockets.send except [server.Sockets.perform]
 
 // Nobody can work out a cookie that they weren't sent, since its key is drawn at each start.
 claim before cookies.Cookies.new(seed, _) {

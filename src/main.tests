@@ -77,6 +77,32 @@ test "a caller and its peer talk through the relay address, and a stranger can't
   })
 }
 
+test "callers that share a peer each talk to it through their own address, all at once" {
+  with_server(() => {
+    friend = open_peer("friend", 7001)
+    names = ["ann", "bo", "cy"]
+    callers = names.map(name => {
+      var caller = join(name)
+      expect ask(name, edit caller, :invite([friend])) == :done
+      caller
+    })
+
+    for i, caller in callers { peer_sends("friend", caller, "for {names[i]}") }
+    simulate(only: [], () => tasks.each_index(3, i => {
+      (name, caller) = (names[i], callers[i])
+      expect receive(name) == caller.data_from(friend, "for {name}")
+      expect send(name, caller.data_to(friend, "from {caller.address}")).is_empty()
+    }))
+
+    var sources = Set<Text>()
+    for _ in callers {
+      arrived = write_bytes("friend", [], 100ms)
+      expect arrived.bytes() == "from {arrived.header("from")}"
+      expect sources.add(arrived.header("from"))
+    }
+  })
+}
+
 test "a call follows a device from wireless to cellular" {
   with_server(() => {
     var ann = join("ann")

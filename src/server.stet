@@ -70,6 +70,14 @@ fn Sockets.send(self, sender: net.Peer, action: Action) -> Bool {
   // What the rules decided is sent, and nothing else is.
   claim Udp.reply.calls.size == if action is :drop(_) | :to_neighbor(_, _, _) { 0 } else { 1 }
   claim result == (Udp.reply never called or Udp.reply returned :sent)
+  claim before Udp.reply(socket, _, _) {
+    if action is :to_peer(slot, _, _) {
+      slot < @by_slot.size and identical(socket, @by_slot[slot])
+    } else {
+      identical(socket, @main)
+    }
+  }
+
   claim before Udp.reply(_, to, bytes) {
     match action {
       :drop(_) | :to_neighbor(_, _, _) => false
