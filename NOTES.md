@@ -28,5 +28,6 @@ PROTOCOL.md has the lifetimes, quotas and sizes.
 - A new session gets the lowest port that's free and has rested.
 - A restart forgets which addresses were resting, along with the sessions.
 - A packet from the network whose source is one of the relay's own addresses is dropped as not invited.
+  At the main port it gets no reply, and only the log counts it.
 - A session that has ended refuses `report` too, so a device asks for that before `release`.
 - The log's totals count from the start, and leave out any reason that has had no drops.

@@ -20,6 +20,12 @@ pub type Relay {
   sessions: List<Session?>,  // by slot; one that has ended stays until its slot is needed
   totals: Traffic = Traffic {},
 } where sessions.size == addresses.count
+  // No caller's packets are ever sent back into a relay address.
+  claim every entry in @sessions {
+    if entry is some(session) and session.path.endpoint() is some(path) {
+      @addresses.slot_of(path) is none
+    }
+  }
 
 pub type Action =
   | drop(Reason)
@@ -97,6 +103,7 @@ pub fn Relay.from_caller(edit self, sender: net.Peer, datagram: [u8], now: Monot
       and before.key.has_signed(datagram)
       and header.number > before.last_number
       and now < before.expires
+      and not @is_own(sender)
       and (sender == before.path or answers_challenge(command, @cookies, sender, now)) {
     result.action is :answer(_)
       and @session_on(header.port) is some(after)
@@ -170,12 +177,13 @@ pub fn Relay.from_caller(edit self, sender: net.Peer, datagram: [u8], now: Monot
   }
 
   // A datagram counts toward the session that it names, and only once it's recorded.
-  claim result.slot == @slot_named_by(wire.parse(datagram))
+  claim result.slot == if @is_own(sender) { none } else { @slot_named_by(wire.parse(datagram)) }
   claim @has_same_counts(old self, now)
   claim if result.action is :to_peer(_, _, payload) | :to_neighbor(_, _, payload) {
     result.payload_size == payload.size
   }
 
+  if @is_own(sender) { return Step { action: :drop(:not_invited) } }
   match wire.parse(datagram) else return Step { action: :drop(:malformed) } {
     :allocate(header, request) => {
       key = @secret.for_device(request.device)
@@ -230,9 +238,7 @@ pub fn Relay.from_peer(
 
   if slot >= @addresses.count { unknown_slot() }
   peer = sender.endpoint() else panic("a UDP datagram has a sender")
-
-  // Packets between relay addresses never use the network, so this one's sender is forged.
-  if @addresses.slot_of(peer) is not none { return Step { action: :drop(:not_invited), slot } }
+  if @is_own(sender) { return Step { action: :drop(:not_invited), slot } }
   action = @route_to_caller(slot, peer, payload, now)
   if action is :to_caller(_, _) and edit @sessions[slot] is some(session) {
     session.note_packet_from(sender)
@@ -282,6 +288,12 @@ pub fn Relay.record(edit self, step: Step, was_sent: Bool) {
   slot = step.slot else return
   if slot >= @addresses.count { unknown_slot() }
   if edit @sessions[slot] is some(session) { session.record(fate) }
+}
+
+// Packets between relay addresses never use the network, so such a sender is forged. Answering it
+// would let a caller move its session there, and have the relay pass packets to itself in a loop.
+fn Relay.is_own(self, sender: net.Peer) -> Bool {
+  sender.endpoint() is some(source) and @addresses.slot_of(source) is not none
 }
 
 fn unknown_slot() -> never { panic("every slot comes from this relay's addresses") }
@@ -374,6 +386,7 @@ fn Relay.handle_request(
   now: MonotonicTime,
 ) -> Action {
   require slot < @addresses.count
+  proved require not @is_own(sender)
 
   edit session = @sessions[slot] else return :drop(:no_session)
   if not session.key.has_signed(datagram) { return :drop(:bad_signature) }
@@ -390,6 +403,7 @@ fn Relay.allocate(
   request: Allocate,
   now: MonotonicTime,
 ) -> Reply {
+  proved require not @is_own(sender)
   claim if result is :challenge(cookie) { cookie == @cookies.issue(sender, now) }
 
   // The address in a reply is that of a live session, which this device asked for with this nonce.

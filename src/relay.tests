@@ -383,6 +383,23 @@ test "a packet from the network can't pass for one from another relay address" {
   expect bench.peer_sends(forged, ann) == :drop(:not_invited)
 }
 
+// The challenge would reach a caller that had invited the main port. It could then move its session
+// to its own relay address, and one packet would go round 16,000 times.
+test "a request that claims to come from a relay address isn't challenged" {
+  var bench = Bench(), ann = bench.join("ann")
+  source = relay_address(each(u16(0), 3))
+  forged = net.fake_sender(source.address.bytes(), source.port)
+  expect bench.send(ann.request(:renew), forged) == :drop(:not_invited)
+  expect bench.send(allocate_request("bo", 1, no_cookie), forged) == :drop(:not_invited)
+  expect bench.send(ann.on_channel(0x4000, "x"), forged) == :drop(:not_invited)
+}
+
+test "a device may share the relay's host, on any other port" {
+  var bench = Bench()
+  local = net.fake_sender(relay_address(0).address.bytes(), each(u16(19_999), 20_004))
+  expect bench.allocate(local, "ann") is :allocated(_, _)
+}
+
 test "a session's report has its own traffic, and a count for each reason" {
   var bench = Bench(), ann = bench.join_with_peer("ann"), bo = bench.join_with_peer("bo")
   _ = bench.peer_sends(peer(1), bo, "not ann's")
