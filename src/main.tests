@@ -207,6 +207,43 @@ test "junk, and a request with another device's key, get no reply" {
   })
 }
 
+test "a stranger can't tell a live session from an ended one, or from an unused address" {
+  with_server(() => {
+    var ann = join("ann"), bo = join("bo")
+    friend = open_peer("friend", 7001)
+    expect ask("ann", edit ann, :invite([friend])) == :done
+    expect ask("ann", edit ann, :bind(0x4000, friend)) == :done
+    expect ask("bo", edit bo, :release) == :done
+
+    for port in u16(20_000)..=20_002 {
+      var guess = Caller { address: Endpoint { ..ann.address, port }, key: device_key("eve") }
+      lost = concat([[0xa1], port.be_bytes()])
+      expect send("eve", guess.data_to(friend, "x")) == lost
+      expect send("eve", guess.on_channel(0x4000, "x")) == lost
+      expect send("eve", guess.request(:report)).is_empty()
+      peer_sends("eve-as-peer-{port}", guess, "x")
+    }
+  })
+}
+
+test "the secret is never printed or logged, even when it's refused" {
+  with_machine(() => {
+    since = checkpoint()
+    start_relay()
+    _ = join("ann")
+    send_sigterm()
+    expect since.was_logged("traffic sessions=1")
+    expect since.places_reached(secret).is_empty() and not since.output().contains(secret)
+  })
+
+  short = "fifteen letters"
+  scenarios.run(main, autostart: false, settings: ["RELAY_SECRET={short}"], () => {
+    ended = scenarios.run_command("--host 127.0.0.1")
+    expect ended.exit_code == 2 and ended.stderr.contains("RELAY_SECRET")
+    expect not "{ended.stdout}{ended.stderr}".contains(short)
+  })
+}
+
 test "the totals are logged each minute, and at a shutdown" {
   with_server(() => {
     since = checkpoint()

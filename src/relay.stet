@@ -84,6 +84,17 @@ pub fn Relay.from_caller(edit self, sender: net.Peer, datagram: [u8], now: Monot
       and (result.action is :drop(_) or wire.parse(datagram) is some(:data(_, _, _)))
   }
 
+  // What an outsider gets back depends on no session and no key, so it can't tell who's on a call.
+  claim if (old self).is_from_outsider(sender, datagram) {
+    if wire.parse(datagram) is some(:data(port, _, _))
+        and @addresses.slot_of_port(port) is not none
+        and not @is_own(sender) {
+      result.action is :turn_away(_, notice) and notice == [0xa1] + big_endian_bytes(port, 2)
+    } else {
+      result.action is :drop(_)
+    }
+  }
+
   // A request changes only the session that it names, or else starts one at a free address.
   claim every slot in 0..@addresses.count {
     identical(@session_at(slot), (old self).session_at(slot)) or match wire.parse(datagram) {

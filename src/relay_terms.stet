@@ -32,6 +32,13 @@ spec fn Relay.is_signed_request(self, datagram: [u8]) -> Bool {
   }
 }
 
+// It has no good signature, and isn't from the confirmed address of the session that it names.
+spec fn Relay.is_from_outsider(self, sender: net.Peer, datagram: [u8]) -> Bool {
+  not @is_signed_request(datagram)
+    and not (@slot_named_by(wire.parse(datagram)) is some(slot)
+      and @session_at(slot)?.path == sender)
+}
+
 spec fn Relay.is_stale_request(self, datagram: [u8]) -> Bool {
   wire.parse(datagram) is some(:request(header, _))
     and @session_on(header.port) is some(session)
