@@ -60,6 +60,8 @@ fn Cookies.dated(self, address: net.Peer, issued_ms: u64) -> Cookie {
 
 // A cookie's tag is fresh, so a device that uses a nonce again still gets a new session key.
 pub fn salt_from(cookie: Cookie) -> Salt {
+  claim result[..] == cookie[8..]
+
   var salt: Salt = [0; 16]
   for i, byte in cookie[8..] { salt[i] = byte }
   salt

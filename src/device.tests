@@ -3,7 +3,7 @@
 import addr { Endpoint }
 import sha256
 
-pub const secret = "a secret for the tests"
+pub const secret = "a secret for the tests, which is long enough to show if any of it is left out"
 pub const no_cookie: [u8; 24] = [0; 24]
 
 pub fn device_key(name: Str) -> List<u8> {

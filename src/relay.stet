@@ -43,6 +43,10 @@ pub type Action =
 pub data Step { action: Action, slot: Size? = none, payload_size: Size = 0 }
 
 pub fn Relay.new(addresses: Addresses, secret: [u8], seed: [u8], now: MonotonicTime) -> Relay {
+  claim result.secret == SigningKey.of_secret(secret) and result.cookies == Cookies(seed, now)
+  claim result.addresses == addresses and result.totals == Traffic {}
+  claim every entry in result.sessions { entry is none }
+
   Relay {
     secret: SigningKey.of_secret(secret),
     cookies: Cookies(seed, now),

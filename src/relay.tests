@@ -70,6 +70,14 @@ test "a cookie is no use from another address" {
   expect bench.relay.sessions.all(entry => entry is none)
 }
 
+test "a device's key is no use for another name, however much of it they share" {
+  var bench = Bench()
+  stem = "n".repeat(63)
+  expect bench.allocate(home(), "{stem}a") is :allocated(_, _)
+  body = concat([no_cookie, [64], "{stem}b"])
+  expect bench.send(device.signed(device_key("{stem}a"), 0x10, 0, 1, body)) == :drop(:bad_signature)
+}
+
 test "a repeated request gets the same session" {
   var bench = Bench()
   first = bench.allocate(home(), "ann")

@@ -7,12 +7,21 @@ pub const tag_size = 16
 pub type SigningKey { bytes: [u8; 32] }
 
 pub fn SigningKey.of_secret(secret: [u8]) -> SigningKey {
+  claim result.bytes == sha256.sha256(secret)
+
   SigningKey { bytes: sha256.sha256(secret) }
 }
 
-pub fn SigningKey.for_device(self, name: [u8]) -> SigningKey { @derive("device", name) }
+pub fn SigningKey.for_device(self, name: [u8]) -> SigningKey {
+  claim result.bytes[..] == sha256.hmac_of(@bytes, "device".bytes + name)
+
+  @derive("device", name)
+}
 
 pub fn SigningKey.for_session(self, nonce: u64, salt: [u8]) -> SigningKey {
+  claim result.bytes[..]
+    == sha256.hmac_of(@bytes, "session".bytes + big_endian_bytes(nonce, 8) + salt)
+
   @derive("session", concat([nonce.be_bytes(), salt]))
 }
 
