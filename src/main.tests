@@ -152,6 +152,26 @@ test "a packet between two callers is in each one's report, as sent and as recei
   })
 }
 
+test "the running relay ends an invitation on time, for a plain peer and for a neighbor" {
+  with_server(() => {
+    var ann = join("ann"), bo = join("bo")
+    friend = open_peer("friend", 7001)
+    expect ask("ann", edit ann, :invite([friend, bo.address])) == :done
+
+    wait(5m - 5s)
+    expect ask("bo", edit bo, :invite([ann.address])) == :done
+    peer_sends("friend", ann, "one")
+    expect receive("ann") == ann.data_from(friend, "one")
+    expect send("bo", bo.data_to(ann.address, "two")).is_empty()
+    expect receive("ann") == ann.data_from(bo.address, "two")
+
+    wait(5s)
+    peer_sends("friend", ann, "late")
+    expect send("bo", bo.data_to(ann.address, "late")).is_empty() and receive("ann").is_empty()
+    expect send("ann", ann.data_to(friend, "late")).is_empty() and receive("friend").is_empty()
+  })
+}
+
 test "callers that ask at the same time get different addresses" {
   with_server(() => {
     ports = simulate(only: [], () => tasks.map_index(4, i => join("device-{i}").address.port))

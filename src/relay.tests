@@ -228,6 +228,14 @@ test "a payload may be empty, or as large as fits with its header" {
   expect bench.peer_sends(peer(1), ann, "x".repeat(65_487)) == :drop(:too_large)
 }
 
+test "a caller's payload has the same limit, even though a channel's header leaves more room" {
+  var bench = Bench(), ann = bench.join_with_peer("ann")
+  _ = bench.ask(edit ann, :bind(0x4000, peer_address(1)))
+  _ = bench.peer_sends(peer(1), ann)
+  expect bench.send(ann.on_channel(0x4000, "x".repeat(65_486))) is :to_peer(_, _, _)
+  expect bench.send(ann.on_channel(0x4000, "x".repeat(65_487))) == :drop(:too_large)
+}
+
 test "a channel shortens the header to four bytes, until it expires" {
   var bench = Bench(), ann = bench.join("ann")
   _ = bench.ask(edit ann, :invite([peer_address(1)]))
@@ -406,6 +414,21 @@ test "a device may share the relay's host, on any other port" {
   var bench = Bench()
   local = net.fake_sender(relay_address(0).address.bytes(), each(u16(19_999), 20_004))
   expect bench.allocate(local, "ann") is :allocated(_, _)
+}
+
+test "a datagram for an unused, ended or foreign port is dropped as having no session" {
+  var bench = Bench(), ann = bench.join_with_peer("ann")
+  expect bench.ask(edit ann, :release) == :done
+  var unused = Caller { ..ann, address: relay_address(1) }
+  var foreign = Caller { ..ann, address: relay_address(4) }
+  for caller in [ann, unused] {
+    expect bench.peer_sends(peer(1), caller) == :drop(:no_session)
+    expect bench.send(caller.data_to(peer_address(1), "yo")) is :turn_away(:no_session, _)
+  }
+
+  expect bench.send(unused.request(:renew)) == :drop(:no_session)
+  expect bench.send(foreign.request(:renew)) == :drop(:no_session)
+  expect bench.send(foreign.data_to(peer_address(1), "yo")) == :drop(:no_session)
 }
 
 test "a session's report has its own traffic, and a count for each reason" {
