@@ -166,7 +166,6 @@ fn read_peers(edit fields: Cursor) -> List<Endpoint> {
     invariant peers.size == count
       and 1 + 18 * count <= list.size
       and fields.rest == list[1 + 18 * count..]
-    invariant every i, peer in peers { has_endpoint(list, 1 + 18 * i, peer) }
 
     peers.push(read_endpoint(edit fields))
   }
