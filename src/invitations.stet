@@ -54,6 +54,11 @@ pub fn Invitations.invite(edit self, peers: [Endpoint], now: MonotonicTime) -> B
     peers.has(peer) or @expiry_of(peer) is none or @expiry_of(peer) == (old self).expiry_of(peer)
   }
 
+  // And nobody loses an invitation that hasn't expired.
+  claim every peer: Endpoint {
+    if (old self).expiry_of(peer) is some(expiry) and now < expiry { @expiry_of(peer) is not none }
+  }
+
   claim @hears_nobody_new(old self, now)
 
   var updated = @by_peer.filter((_, invitation) => now < invitation.expires)
