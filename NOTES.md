@@ -6,7 +6,9 @@
 - **Is a peer an "unconfirmed address"?** Peers send plain UDP, so they can't answer a challenge. A
   peer counts as confirmed once a caller has invited it and a packet has come from it. Until then it
   is sent nothing. So a peer has to speak first, unless it's another address of this relay, and two
-  devices on two different relays can't reach each other.
+  devices on two different relays can't reach each other. That one packet may be empty or forged, and
+  the peer can then be sent any amount. Holding a peer to the bytes that it has sent would close that
+  gap, but would cut off a call whenever one side is muted or only listens.
 - **Who may ask for an address?** The spec doesn't say, and an open relay carries anyone's traffic.
   Each device needs a key that's derived from the operator's secret. Keys don't expire, and the only
   way to revoke one is to change the secret.
@@ -29,5 +31,6 @@ PROTOCOL.md has the lifetimes, quotas and sizes.
 - A restart forgets which addresses were resting, along with the sessions.
 - A packet from the network whose source is one of the relay's own addresses is dropped as not invited.
   At the main port it gets no reply, and only the log counts it.
+- Only a request that's accepted overtakes earlier ones. One that's challenged doesn't use up its number.
 - A session that has ended refuses `report` too, so a device asks for that before `release`.
 - The log's totals count from the start, and leave out any reason that has had no drops.

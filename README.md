@@ -33,35 +33,67 @@ device can ask for its own session's. It runs on one core, and on a small machin
 forwarded over 200,000 voice-sized packets a second in 4 MB of memory.
 
 ## What's proved
-These hold for every datagram, given what the parser, the signature check and the cookie check say
-of it. Those three are only tested, as is the loop that reads the sockets.
+These hold for every datagram and every state of the relay. The numbers are those of NOTES.md's rules.
 
-- A peer's packet reaches a caller only while that peer is invited and the session is live. It's
-  then sent whole to the session's confirmed address, unless it's too large or forges a relay address.
+**Who gets through (1, 2)**
+- A peer's packet is passed on exactly when that peer is invited and the session is live, unless it's
+  too large or forges a relay address. It goes whole to the session's confirmed address, behind the
+  exact header for that peer and that port.
 - Only a signed, fresh `invite` that lists a peer invites it, and for 5 minutes.
 - A caller's data leaves only if it came from the confirmed address, and only for the invited peer
-  that it named.
+  that it named. That peer has to have spoken to this session, with no gap in its invitation since,
+  unless it's another address of this relay. All such data does leave, unless it's too large.
 - A datagram at the main port gets at most one reply. Unless its sender is the session's confirmed
   address, the reply is no larger than the datagram.
-- A session starts at, or moves to, only an address that has just returned its cookie. A move also
-  needs the session's signature and a number above every accepted one, and a request without such a
-  number leaves the session as it was, apart from its counts. So a delayed one can't move it back.
+- What's sent back to someone with neither a signature nor the session's address depends on no
+  session and no key. That says nothing of timing.
+
+**Requests and moves (3, 4)**
+- A request that's wrongly signed, or whose number isn't above every accepted one, gets no reply and
+  changes nothing but the counts of drops. So a delayed one can't move a session back.
+- A session starts at, or moves to, only an address that has just returned its cookie, and never a
+  relay address. A move also needs the session's signature. No request changes another session.
+- A cookie is accepted only if it has the tag for its sender's address and a date less than 10
+  seconds old. The key for that tag comes from 32 random bytes that are drawn at the start.
+- A signed, fresh request to a live session is answered if it comes from the confirmed address, or
+  is a `move` with a good cookie. `renew`, `release` and `move` then take effect, and so do `invite`
+  and `bind` when they're clear of the quotas and of other bindings. No session has more than 64
+  invitations or 256 channels.
+- Each field that the parser returns comes from where PROTOCOL.md puts it, and in a request, from
+  bytes that the tag covers. Keys and tags follow PROTOCOL.md's formulas.
+
+**Channels and addresses (5, 6)**
 - A channel carries only its own peer's packets. Its number isn't bound to another peer, and a relay
   address isn't given to another session, until 5 minutes after it has expired.
-- Each decision about a datagram is recorded once, and adds one to the sum of the relay's counts of
-  requests, packets and drops.
-- No index or sum can crash the relay. It checks a few assumptions as it runs, and would stop if one
-  failed: that the clock doesn't go back, a datagram has a sender, a slot exists, and no count passes
-  2^63.
+- A new session lasts 10 minutes, and inherits no invitation, channel or count.
+
+**Reports (7)**
+- Each decision about a datagram is sent as it was decided, from the right socket, and recorded once.
+  It counts as carried only if the system took it. It's added to the totals and to the session that
+  the datagram was for, and to no other. A packet between two callers counts once for each.
+- The number of sessions that's given to the log is the number that are live.
+
+Callers are given the host in `--public`, if there is one. No index or sum can crash the relay.
+
+### Where the proofs stop
+- They're about one datagram at a time. The loop that reads the sockets, and gives each datagram its
+  sender, its slot and the time, is only tested, as is opening the right socket for each slot.
+- They show that tags are checked, and not that HMAC can't be forged or that the system's random
+  bytes can't be guessed. They believe a datagram's source address.
+- A few assumptions are checked as the relay runs, and it would stop if one failed: that the clock
+  doesn't go back, a datagram has a sender, a slot exists, and no count passes 2^63.
 
 ## What's only tested
-- The bytes on the wire, the keys and signatures, and that a cookie is good for one address and 10 seconds.
-- That a peer is sent nothing before it has spoken, and that its packets use the right socket.
-- That valid requests succeed, sessions last as long as they should, and the quotas hold.
-- Which reason a drop is given, each session's report, and the log.
+- That a well-formed request is parsed and a malformed one is refused, and the bytes of signed replies.
+- That a cookie which was just issued is accepted, that a valid `allocate` gets an address, and the
+  limit of 32 addresses for a device.
+- `invite` and `bind` at the edge of their quotas, and which code a refusal has.
+- Which reason a drop is given, the order of a report's counts, and the log's text.
+- That the secret isn't printed or logged.
 
 The tests include a model of the protocol on a network that delays, repeats and redirects requests,
-and a script that runs the built relay with every address in use.
+scenes that run the whole relay on a simulated network, and a script that runs the built relay with
+every address in use.
 
 ## What it doesn't do
 - Data is neither signed nor encrypted. Someone who can forge a caller's or an invited peer's source

@@ -19,7 +19,7 @@ claim never uses Udp.reply except [server.Sockets.send]
 claim never uses Udp.reply_all
 claim never uses server.Sockets.send except [server.Sockets.perform]
 
-// Nobody can work out a cookie that they weren't sent, since its key is drawn at each start.
+// The cookies' key is drawn at each start, or anyone could answer a challenge that they never got.
 claim before cookies.Cookies.new(seed, _) {
   any Random.bytes(count) returned drawn { count >= 32 and drawn == seed }
 }
