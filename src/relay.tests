@@ -410,6 +410,14 @@ test "a request that claims to come from a relay address isn't challenged" {
   expect bench.send(ann.on_channel(0x4000, "x"), forged) == :drop(:not_invited)
 }
 
+// Linux delivers an IPv6 datagram whose source is all zeros, and its Peer then has no endpoint.
+test "a packet from [::]:0 is dropped and counted, and the call goes on" {
+  var bench = Bench(), ann = bench.join_with_peer("ann")
+  expect bench.peer_sends(net.fake_sender([0; 16], 0), ann) == :drop(:not_invited)
+  expect bench.path_of(ann) == home()
+  expect bench.ask(edit ann, :report) == :report([1, 0, 0, 1, 2, 0, 0, 0, 0, 0, 0, 1, 0, 0, 0])
+}
+
 test "a device may share the relay's host, on any other port" {
   var bench = Bench()
   local = net.fake_sender(relay_address(0).address.bytes(), each(u16(19_999), 20_004))
