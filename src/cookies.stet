@@ -19,8 +19,10 @@ pub fn Cookies.new(seed: [u8], now: MonotonicTime) -> Cookies {
 }
 
 pub fn Cookies.issue(self, address: net.Peer, now: MonotonicTime) -> Cookie {
-  @dated(address, u64.of((now - @started).ms()) else panic("the monotonic clock went back"))
+  @dated(address, u64.of((now - @started).ms()) else clock_went_back())
 }
+
+pub fn clock_went_back() -> never { panic("the monotonic clock went back") }
 
 pub fn Cookies.confirms(self, cookie: Cookie, address: net.Peer, now: MonotonicTime) -> Bool {
   // It's this relay's cookie for this address, and is less than 10 seconds old.

@@ -4,7 +4,7 @@ part relay_terms
 import addr { Endpoint }
 import net
 import ./addresses { Addresses }
-import ./cookies { Cookies, salt_from }
+import ./cookies { Cookies, clock_went_back, salt_from }
 import ./session { Origin, Session, answers_challenge }
 import ./signing { SigningKey }
 import ./traffic { Fate, Reason, Traffic }
@@ -57,6 +57,9 @@ pub fn Relay.new(addresses: Addresses, secret: [u8], seed: [u8], now: MonotonicT
 
 // Handles a datagram that arrived at the main port.
 pub fn Relay.from_caller(edit self, sender: net.Peer, datagram: [u8], now: MonotonicTime) -> Step {
+  // Anybody can send any bytes from any source, so neither may stop the relay.
+  claim never panics except [clock_went_back]
+
   claim @addresses == old @addresses and @secret == old @secret and @cookies == old @cookies
 
   // An address that isn't a session's confirmed one gets at most one reply, and no larger.
@@ -230,6 +233,7 @@ pub fn Relay.from_peer(
   payload: [u8],
   now: MonotonicTime,
 ) -> Step {
+  claim never panics except [unknown_slot]
   claim sender.endpoint() is some(peer)
     and if @addresses.slot_of(peer) is none {
       (old self).is_right_for_packet(result.action, slot, peer, payload, now)
@@ -270,6 +274,7 @@ pub fn Relay.from_neighbor(
   payload: [u8],
   now: MonotonicTime,
 ) -> Step {
+  claim never panics except [unknown_slot]
   claim @is_right_for_packet(result.action, slot, @addresses.at(neighbor), payload, now)
   claim result.counts_toward(slot, payload)
 
