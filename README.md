@@ -73,7 +73,8 @@ These hold for every datagram and every state of the relay. The numbers are thos
   the datagram was for, and to no other. A packet between two callers counts once for each.
 - The number of sessions that's given to the log is the number that are live.
 
-Callers are given the host in `--public`, if there is one. No index or sum can crash the relay.
+Callers are given the host in `--public`, if there is one. No index or sum can crash the relay, and
+nor can a datagram's bytes or its source.
 
 ### Where the proofs stop
 - They're about one datagram at a time. The loop that reads the sockets, and gives each datagram its
@@ -81,7 +82,7 @@ Callers are given the host in `--public`, if there is one. No index or sum can c
 - They show that tags are checked, and not that HMAC can't be forged or that the system's random
   bytes can't be guessed. They believe a datagram's source address.
 - A few assumptions are checked as the relay runs, and it would stop if one failed: that the clock
-  doesn't go back, a datagram has a sender, a slot exists, and no count passes 2^63.
+  doesn't go back, a slot exists, and no count passes 2^63.
 
 ## What's only tested
 - That a well-formed request is parsed and a malformed one is refused, and the bytes of signed replies.

@@ -234,12 +234,11 @@ pub fn Relay.from_peer(
   now: MonotonicTime,
 ) -> Step {
   claim never panics except [unknown_slot]
-  claim sender.endpoint() is some(peer)
-    and if @addresses.slot_of(peer) is none {
-      (old self).is_right_for_packet(result.action, slot, peer, payload, now)
-    } else {
-      result.action is :drop(_)
-    }
+  claim if sender.endpoint() is some(peer) and @addresses.slot_of(peer) is none {
+    (old self).is_right_for_packet(result.action, slot, peer, payload, now)
+  } else {
+    result.action is :drop(_)
+  }
 
   // A peer has spoken once its own packet is passed on, and only to the session that got it.
   claim every other in 0..@addresses.count {
@@ -256,7 +255,9 @@ pub fn Relay.from_peer(
   claim result.counts_toward(slot, payload)
 
   if slot >= @addresses.count { unknown_slot() }
-  peer = sender.endpoint() else panic("a UDP datagram has a sender")
+
+  // A datagram from [::]:0 has no endpoint.
+  peer = sender.endpoint() else return Step { action: :drop(:not_invited), slot }
   if @is_own(sender) { return Step { action: :drop(:not_invited), slot } }
   action = @route_to_caller(slot, peer, payload, now)
   if action is :to_caller(_, _) and edit @sessions[slot] is some(session) {
