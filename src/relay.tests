@@ -383,6 +383,20 @@ test "nothing that was delayed moves a session back, even with a good cookie" {
   expect bench.path_of(ann) == home()
 }
 
+test "a delayed move is ignored once the device has been heard from a newer network" {
+  var bench = Bench(), ann = bench.join_with_peer("ann")
+  bench.move_to(edit ann, cellular())
+  home_cookie = bench.cookie_at(edit ann, home())
+  delayed = ann.request(:move(home_cookie))
+  cafe = net.fake_sender([192, 0, 2, 77], 7000)
+  cafe_cookie = bench.cookie_at(edit ann, cafe)
+
+  expect bench.send(delayed, home()) == :drop(:stale_request)
+  expect bench.path_of(ann) == cellular()
+  expect bench.ask(edit ann, :move(cafe_cookie), cafe) == :done
+  expect bench.path_of(ann) == cafe
+}
+
 test "an eavesdropper's copy neither takes the session nor cancels the real request" {
   var bench = Bench(), ann = bench.join_with_peer("ann")
   cookie = bench.cookie_at(edit ann, cellular())
