@@ -55,6 +55,7 @@ type World {
   path: Place = :home,
   ends: MonotonicTime,
   accepted: List<u64> = [],
+  challenged: List<u64> = [],
   cookies: List<SentCookie> = [],
   invited: List<(Endpoint, MonotonicTime)> = [],
   bound: List<(u16, Endpoint, MonotonicTime)> = [],
@@ -119,13 +120,15 @@ fn World.deliver(edit self, request: Request, from: Place) {
   has_cookie = request.ask is :move(cookie)
     and @cookies.any(sent => sent.bytes == cookie and sent.place == from and @now - sent.at < 10s)
 
-  if @accepted.any(number => number >= request.number) {
+  if @accepted.any(number => number >= request.number)
+      or @challenged.any(number => number > request.number) {
     expect answer == :silence
   } else if @now >= @ends {
     expect answer == :refused(1)
   } else if from != @path and not has_cookie {
     :challenge(bytes) = answer else panic("no challenge")
     @cookies.push(SentCookie { bytes, place: from, at: @now })
+    @challenged.push(request.number)
   } else {
     @accepted.push(request.number)
     @path = from

@@ -115,6 +115,17 @@ pub fn Relay.from_caller(edit self, sender: net.Peer, datagram: [u8], now: Monot
   claim if (old self).is_stale_request(datagram) { identical(self, old self) }
   claim if (old self).is_stale_request(datagram) { result.action is :drop(_) }
 
+  // Once a live session has seen a signed request, from any address, every earlier one is stale.
+  claim if wire.parse(datagram) is some(:request(header, _))
+      and (old self).session_on(header.port) is some(before)
+      and before.key.has_signed(datagram)
+      and now < before.expires
+      and not @is_own(sender) {
+    @session_on(header.port) is some(after) and every earlier: u64 {
+      if earlier < header.number { earlier <= after.last_number }
+    }
+  }
+
   // A signed, fresh request is carried out if it's from the confirmed address, or moves it there.
   claim if wire.parse(datagram) is some(:request(header, command))
       and (old self).session_on(header.port) is some(before)
