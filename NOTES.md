@@ -31,6 +31,6 @@ PROTOCOL.md has the lifetimes, quotas and sizes.
 - A restart forgets which addresses were resting, along with the sessions.
 - A packet from the network whose source is one of the relay's own addresses is dropped as not invited.
   At the main port it gets no reply, and only the log counts it.
-- Only a request that's accepted overtakes earlier ones. One that's challenged doesn't use up its number.
+- A request that's challenged overtakes earlier ones too, but doesn't use up its own number.
 - A session that has ended refuses `report` too, so a device asks for that before `release`.
 - The log's totals count from the start, and leave out any reason that has had no drops.

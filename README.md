@@ -49,8 +49,9 @@ These hold for every datagram and every state of the relay. The numbers are thos
   session and no key. That says nothing of timing.
 
 **Requests and moves (3, 4)**
-- A request that's wrongly signed, or whose number isn't above every accepted one, gets no reply and
-  changes nothing but the counts of drops. So a delayed one can't move a session back.
+- A request that's wrongly signed, or was already accepted, or is older than one that was accepted
+  or challenged, gets no reply and changes nothing but the counts of drops. So a delayed one can't
+  move a session back once a later one has arrived, from any address.
 - A session starts at, or moves to, only an address that has just returned its cookie, and never a
   relay address. A move also needs the session's signature. No request changes another session.
 - A cookie is accepted only if it has the tag for its sender's address and a date less than 10

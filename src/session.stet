@@ -22,7 +22,7 @@ pub type Session {
   pub readonly key: SigningKey,
   pub readonly path: net.Peer,  // the caller's confirmed address
   pub readonly expires: MonotonicTime,
-  pub readonly last_number: u64 = 0,  // of the requests that have been accepted
+  pub readonly last_number: u64 = 0,  // a request with this number or a lower one is stale
   pub readonly invitations: Invitations = Invitations(),
   pub readonly channels: Channels = Channels(),
   pub readonly traffic: Traffic = Traffic {},
@@ -128,10 +128,13 @@ pub fn Session.handle(
   claim if result is some(:report(counts)) { sender == old @path and counts == @traffic }
   claim @traffic == old @traffic
 
-  // A request that's no newer than one that was accepted changes nothing.
+  // A stale request changes nothing.
   claim if number <= old @last_number { result is none and identical(self, old self) }
   claim @last_number >= old @last_number
   claim if result is some(:done) { @last_number == number }
+
+  // A challenged request can still be accepted, but no earlier one can.
+  claim if result is some(:challenge(_)) { @last_number + 1 == number }
 
   // Nobody is sent another address's cookie.
   claim if result is some(:challenge(cookie)) { cookie == cookies.issue(sender, now) }
@@ -162,8 +165,9 @@ pub fn Session.handle(
   claim command is :bind(_, _) or identical(@channels, old @channels)
 
   // Nothing brings an ended session back, and nobody else's address can command a live one.
-  claim if now >= old @expires or (sender != old @path and command is not :move(_)) {
-    identical(self, old self)
+  claim if now >= old @expires { identical(self, old self) }
+  claim if sender != old @path and command is not :move(_) {
+    identical(self, Session { ..old self, last_number: @last_number })
   }
 
   claim @key == old @key and @expires >= min(old @expires, now)
@@ -182,9 +186,10 @@ pub fn Session.handle(
   if number <= @last_number { return none }
   if not @is_live(now) { return :refused(:session_ended) }
 
-  // A challenged request doesn't use up its number. Otherwise an eavesdropper could cancel each of
-  // the caller's requests, by racing a copy of it from another address.
   if sender != @path and not (command is :move(cookie) and cookies.confirms(cookie, sender, now)) {
+    // This overtakes earlier requests, but doesn't use up its own number. Otherwise an eavesdropper
+    // could cancel each of the caller's requests, by racing a copy of it from another address.
+    @last_number = number - 1
     return :challenge(cookies.issue(sender, now))
   }
 
