@@ -201,6 +201,25 @@ test "behind a NAT, callers are given the public address, and reach each other b
   })
 }
 
+// A scene can't forge a source, so this calls the rules with the addresses that main would use.
+fn is_challenged(host: net.Host, source: Str) -> Bool {
+  addresses = read_addresses(Options { host, public: addr.parse("203.0.113.1") })
+  var relay = Relay(addresses, secret, "a seed", Clock.monotonic())
+  endpoint = addr.parse_endpoint(source) else panic("it's an endpoint")
+  sender = net.fake_sender(endpoint.address.bytes(), endpoint.port)
+  request = allocate_request("ann", 1, no_cookie)
+  relay.from_caller(sender, request, Clock.monotonic()).action is :answer(_)
+}
+
+test "behind a NAT, a request that claims to come from a relay socket isn't challenged" {
+  expect not is_challenged("10.0.0.5", "10.0.0.5:20000")
+}
+
+// What's sent to :: arrives at ::1.
+test "a request that claims to come from a relay port at :: isn't challenged" {
+  expect not is_challenged("::1", "[::]:20000")
+}
+
 test "without --public, callers are given the address that the relay listens on" {
   with_server(() => { expect "{join("ann").address}" == "127.0.0.1:20000" })
 }
