@@ -8,6 +8,7 @@ import io
 import net
 import serving
 import settings
+import sockets
 import tasks
 import ./addresses { Addresses }
 import ./cookies
@@ -26,6 +27,9 @@ claim before cookies.Cookies.new(seed, _) {
 
 const min_secret_size = 16
 const report_interval = 1m
+
+// A machine lists only the first of these, but answers at them all.
+const ipv4_loopback = addr.parse_net("127.0.0.0/8") else panic("it's a network")
 
 type RelayPort = u16 where it >= 1
 
@@ -58,10 +62,28 @@ fn read_addresses(options: Options) -> Addresses {
 
   host = (options.public else addr.parse(options.host)).map(given => given.unmapped())
   if host is some(public) and public.scope() is not :unspecified {
-    return Addresses { host: public, first_port, count: Int(last_port) - first_port + 1 }
+    count = Int(last_port) - first_port + 1
+    return Addresses { host: public, first_port, count, listening_on: hosts_of(options.host) }
   }
 
   fail cli.invalid("relay", "pass --public, with the IP address at which peers reach this machine")
+}
+
+// The addresses that a socket on this host may have. For 0.0.0.0, :: or a name, that's any of this
+// machine's.
+fn hosts_of(host: net.Host) -> List<addr.Net> {
+  if addr.parse_with_zone(host) is some((given, _)) and given.scope() is not :unspecified {
+    return [only(given)]
+  }
+
+  :ok(interfaces) = sockets.Sockets.interfaces()
+    else fail cli.invalid("relay", "can't list this machine's addresses, so give one as --host")
+  interfaces.map(interface => only(interface.address)) + [ipv4_loopback]
+}
+
+fn only(address: addr.Addr) -> addr.Net {
+  bits = if address is :v4(_) { 32 } else { 128 }
+  addr.Net(address, bits) else panic("an address has that many bits")
 }
 
 fn read_secret() -> settings.Secret {
@@ -82,12 +104,12 @@ fn main() -> u8 {
   addresses = read_addresses(options)
   secret = read_secret()
   _serving = serving.begin()
-  sockets = Sockets.open(options.host, options.port, addresses)
+  opened = Sockets.open(options.host, options.port, addresses)
   Console.line("listening on {options.host} port {options.port}")
   with Hub = Relay(addresses, secret.expose(), Random.bytes(32), Clock.monotonic()) {
     was_told_to_stop = tasks.cancel_when(
       () => {
-        tasks.cancel_when(() => sockets.serve(), log_traffic_regularly)
+        tasks.cancel_when(() => opened.serve(), log_traffic_regularly)
         tasks.is_canceled()
       },
       () => { _ = Signal.wait_for_term() },

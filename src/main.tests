@@ -1,5 +1,6 @@
 // These tests run the real main on a simulated network and clock.
 import addr { Endpoint }
+import fake_net { Network }
 import tasks
 import server/scenarios {
   checkpoint, kill, send_sigterm, start, udp_connect_to, udp_listen_at, wait, write_bytes,
@@ -218,6 +219,34 @@ test "behind a NAT, a request that claims to come from a relay socket isn't chal
 // What's sent to :: arrives at ::1.
 test "a request that claims to come from a relay port at :: isn't challenged" {
   expect not is_challenged("::1", "[::]:20000")
+}
+
+test "a source is refused exactly when it's a relay port at an address that leads back here" {
+  Network.set_interfaces([["127.0.0.1", "10.0.0.5", "172.17.0.1", "::1", "fd00::5"].map(interface)])
+  machine = ["127.0.0.1", "127.9.9.9", "10.0.0.5", "172.17.0.1", "::1", "fd00::5"]
+  listening: List<(net.Host, List<Str>)> = [
+    ("10.0.0.5", ["10.0.0.5"]),
+    ("::ffff:10.0.0.5", ["10.0.0.5"]),
+    ("127.0.0.1", ["127.0.0.1"]),
+    ("fd00::5", ["fd00::5"]),
+    ("0.0.0.0", copy machine[..]),
+    ("::", copy machine[..]),
+    ("relay.example.com", copy machine[..]),
+  ]
+
+  (host, own) = listening[each(0..7)]
+  always_own = ["203.0.113.1", "0.0.0.0", "::"]
+  for source in machine[..] + always_own + ["10.0.0.6", "fd00::6", "203.0.113.2"] {
+    for port in [u16(19_999), 20_000, 20_499, 20_500] {
+      leads_back = (own.has(source) or always_own.has(source)) and port is 20_000 | 20_499
+      expect is_challenged(host, addr.join_host_port(source, port)) == not leads_back
+    }
+  }
+}
+
+fn interface(address: Str) -> sockets.InterfaceAddress {
+  parsed = addr.parse(address) else panic("it's an address")
+  sockets.InterfaceAddress { device: 1, name: "eth0", address: parsed, prefix_bits: 24 }
 }
 
 test "without --public, callers are given the address that the relay listens on" {

@@ -23,7 +23,7 @@ pub type Relay {
   // No caller's packets are ever sent back into a relay address.
   claim every entry in @sessions {
     if entry is some(session) and session.path.endpoint() is some(path) {
-      @addresses.slot_of(path) is none
+      not @addresses.leads_back(path)
     }
   }
 
@@ -245,7 +245,7 @@ pub fn Relay.from_peer(
   now: MonotonicTime,
 ) -> Step {
   claim never panics except [unknown_slot]
-  claim if sender.endpoint() is some(peer) and @addresses.slot_of(peer) is none {
+  claim if sender.endpoint() is some(peer) and not @addresses.leads_back(peer) {
     (old self).is_right_for_packet(result.action, slot, peer, payload, now)
   } else {
     result.action is :drop(_)
