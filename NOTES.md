@@ -30,7 +30,10 @@ PROTOCOL.md has the lifetimes, quotas and sizes.
 - A new session gets the lowest port that's free and has rested.
 - A restart forgets which addresses were resting, along with the sessions.
 - A packet from the network whose source is one of the relay's own addresses is dropped as not invited.
-  At the main port it gets no reply, and only the log counts it.
+  At the main port it gets no reply, and only the log counts it. That covers a relay port at `--public`,
+  at `--host`, and at `0.0.0.0` or `::`.
+- If `--host` is `0.0.0.0`, `::` or a name, every address that the machine has at the start counts as
+  the relay's own, and it won't start if the system can't list them.
 - A request that's challenged overtakes earlier ones too, but doesn't use up its own number.
 - A session that has ended refuses `report` too, so a device asks for that before `release`.
 - The log's totals count from the start, and leave out any reason that has had no drops.

@@ -325,7 +325,7 @@ pub fn Relay.record(edit self, step: Step, was_sent: Bool) {
 // Packets between relay addresses never use the network, so such a sender is forged. Answering it
 // would let a caller move its session there, and have the relay pass packets to itself in a loop.
 fn Relay.is_own(self, sender: net.Peer) -> Bool {
-  sender.endpoint() is some(source) and @addresses.slot_of(source) is not none
+  sender.endpoint() is some(source) and @addresses.leads_back(source)
 }
 
 fn unknown_slot() -> never { panic("every slot comes from this relay's addresses") }

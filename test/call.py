@@ -19,11 +19,11 @@ ENVIRONMENT = {**os.environ, "RELAY_SECRET": SECRET}
 
 
 @contextlib.contextmanager
-def running_relay(addresses):
+def running_relay(addresses, host="--host 127.0.0.1"):
     """Yields a list, which holds the log's lines once the relay has stopped."""
     for _ in range(10):  # Another program may have one of the range's ports.
         first = random.randrange(10_000, 30_000)
-        options = f"--host 127.0.0.1 --port {PORT} --first-port {first} --last-port {first + addresses - 1}"
+        options = f"{host} --port {PORT} --first-port {first} --last-port {first + addresses - 1}"
         relay = subprocess.Popen(
             [PROGRAM, *options.split()], env=ENVIRONMENT, text=True,
             stdout=subprocess.PIPE, stderr=subprocess.PIPE,
@@ -84,6 +84,13 @@ def check_demo():
     assert "on cellular, ann hears still there?" in printed, printed
 
 
+def check_named_host():
+    """For a name, as for 0.0.0.0, the relay asks the system for this machine's addresses."""
+    with running_relay(1, host="--host localhost --public 203.0.113.1") as log:
+        pass
+    assert "sessions=0" in log[-1], log
+
+
 def check_sizes():
     with running_relay(1) as log:
         ann, peer = join("n" * 64), open_peer()
@@ -125,5 +132,6 @@ def check_full_house():
 
 check_options()
 check_demo()
+check_named_host()
 check_sizes()
 check_full_house()
