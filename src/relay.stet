@@ -152,7 +152,10 @@ pub fn Relay.from_caller(edit self, sender: net.Peer, datagram: [u8], now: Monot
 
   // A session only starts at, or moves to, an address that has just returned its cookie.
   claim every slot in 0..@addresses.count {
-    if @session_at(slot) is some(after) and after.path != (old self).session_at(slot)?.path {
+    if @session_at(slot) is some(after)
+        and (after.path != (old self).session_at(slot)?.path
+          or (wire.parse(datagram) is some(:allocate(_, _))
+            and not identical(@session_at(slot), (old self).session_at(slot)))) {
       after.path == sender
         and cookie_in(wire.parse(datagram)) is some(cookie)
         and @cookies.confirms(cookie, sender, now)

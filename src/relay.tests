@@ -98,6 +98,15 @@ test "an address rests for five minutes after its session expires" {
   expect again is :allocated(_, _) and again != first  // It has a new salt.
 }
 
+test "a replayed request for an address starts nothing, even where its last session was" {
+  var bench = Bench(count: 1)
+  :challenge(cookie) = bench.allocate_with(home(), "ann", 1, no_cookie) else panic("no challenge")
+  expect bench.allocate_with(home(), "ann", 1, cookie) is :allocated(_, _)
+  bench.now += 15m
+  expect bench.allocate_with(home(), "ann", 1, cookie) is :challenge(_)
+  expect bench.relay.report(bench.now).live_sessions == 0
+}
+
 test "one device can't take every address" {
   var bench = Bench(count: 40)
   for nonce in 0..32 {
