@@ -58,8 +58,8 @@ These hold for every datagram and every state of the relay. The numbers are thos
   seconds old. The key for that tag comes from 32 random bytes that are drawn at the start.
 - A signed, fresh request to a live session is answered if it comes from the confirmed address, or
   is a `move` with a good cookie. `renew`, `release` and `move` then take effect, and so do `invite`
-  and `bind` when they're clear of the quotas and of other bindings. No session has more than 64
-  invitations or 256 channels.
+  and `bind` when they're clear of the quotas and of other bindings. Invitations that haven't
+  expired can always be renewed. No session has more than 64 invitations or 256 channels.
 - Each field that the parser returns comes from where PROTOCOL.md puts it, and in a request, from
   bytes that the tag covers. Keys and tags follow PROTOCOL.md's formulas.
 

@@ -43,6 +43,12 @@ pub fn Invitations.admits(self, peer: Endpoint, now: MonotonicTime) -> Bool {
 // Invites or renews all of the peers. If that would be too many, it invites none and returns false.
 pub fn Invitations.invite(edit self, peers: [Endpoint], now: MonotonicTime) -> Bool {
   claim if old @by_peer.size + peers.size <= 64 { result }
+
+  // Invitations that haven't expired can always be renewed, however full the table is.
+  claim if every peer in peers { (old self).expiry_of(peer) is some(expiry) and now < expiry } {
+    result
+  }
+
   claim if result {
     every peer in peers { @expiry_of(peer) == now + 5m }
   } else {
@@ -64,6 +70,9 @@ pub fn Invitations.invite(edit self, peers: [Endpoint], now: MonotonicTime) -> B
   var updated = @by_peer.filter((_, invitation) => now < invitation.expires)
   for done, peer in peers {
     invariant updated.size <= @by_peer.size + done
+
+    // A renewal adds no entry.
+    invariant if every listed in peers { @admits(listed, now) } { updated.size <= @by_peer.size }
     invariant every other: Endpoint {
       updated.get(other)?.route == if @admits(other, now) { @heard_from(other) } else { none }
     }

@@ -228,6 +228,16 @@ test "a list that would make more than 64 invitations invites nobody" {
   expect bench.ask(edit ann, :invite([peer_address(101)])) == :done
 }
 
+test "all 64 invitations can be renewed in one request" {
+  var bench = Bench(), ann = bench.join("ann")
+  for _ in 0..2 {
+    expect bench.ask(edit ann, :invite(List.filled_by(64, i => peer_address(u16(i))))) == :done
+    bench.now += 4m
+  }
+
+  expect bench.peer_sends(peer(each(u16(0), 63)), ann) is :to_caller(_, _)
+}
+
 test "a payload may be empty, or as large as fits with its header" {
   var bench = Bench(), ann = bench.join("ann")
   _ = bench.ask(edit ann, :invite([peer_address(1)]))

@@ -76,7 +76,8 @@ pub spec fn Session.has_obeyed(
   match command {
     :renew => @expires == now + 10m
     :release => @expires == now
-    :invite(peers) => before.invitations.by_peer.size + peers.size > 64
+    :invite(peers) => (before.invitations.by_peer.size + peers.size > 64
+        and not (every peer in peers { before.has_invited(peer, now) }))
       or every peer in peers { @invitations.expiry_of(peer) == now + 5m }
     :bind(channel, peer) => not (before.has_invited(peer, now)
         and before.channels.has_room_for(channel, peer, now))
