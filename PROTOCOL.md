@@ -104,7 +104,8 @@ and gets this unsigned hint:
 
     lost          0xa1 | port (2)
 
-Answer it with `renew` too, at most once a second or so. If a few of those get no reply, the relay
+Answer it with `renew` too, at most once a second or so, and from the network that the device now
+uses, since a delayed packet brings the hint to an old one. If a few of those get no reply, the relay
 has forgotten the session, as it does at a restart, so allocate again.
 
 ## Reports

@@ -30,7 +30,8 @@ The demo makes a call, moves one end of it, and has a stranger try to join in:
 
 The relay logs its totals and the reasons for its drops each minute, and when SIGTERM stops it. A
 device can ask for its own session's. It runs on one core, and on a small machine's loopback it
-forwarded over 200,000 voice-sized packets a second in 4 MB of memory.
+forwarded over 200,000 voice-sized packets a second in 4 MB of memory. Anybody can raise that
+by 64 KB for each relay address, by sending it a datagram of that size.
 
 ## What's proved
 These hold for every datagram and every state of the relay. The numbers are those of NOTES.md's rules.
@@ -52,8 +53,9 @@ These hold for every datagram and every state of the relay. The numbers are thos
 - A request that's wrongly signed, or was already accepted, or is older than one that was accepted
   or challenged, gets no reply and changes nothing but the counts of drops. So a delayed one can't
   move a session back once a later one has arrived, from any address.
-- A session starts at, or moves to, only an address that has just returned its cookie, and never a
-  relay address. A move also needs the session's signature. No request changes another session.
+- A session starts at, or moves to, only an address that has just returned its cookie, and never
+  one that the relay knows as its own. A move also needs the session's signature. No request changes
+  another session.
 - A cookie is accepted only if it has the tag for its sender's address and a date less than 10
   seconds old. The key for that tag comes from 32 random bytes that are drawn at the start.
 - A signed, fresh request to a live session is answered if it comes from the confirmed address, or
@@ -92,6 +94,8 @@ nor can a datagram's bytes or its source.
 - `invite` and `bind` at the edge of their quotas, and which code a refusal has.
 - Which reason a drop is given, the order of a report's counts, and the log's text.
 - That the secret isn't printed or logged.
+- Which sources count as the relay's own, beyond the addresses that callers are given. With `--host`
+  as `0.0.0.0` or `::`, that's tested only on a simulated machine.
 
 The tests include a model of the protocol on a network that delays, repeats and redirects requests,
 scenes that run the whole relay on a simulated network, and a script that runs the built relay with
@@ -104,6 +108,10 @@ every address in use.
   peer's source address, even an empty or a forged one, lets the caller send that peer any amount,
   for as long as it renews the invitation. So a device that has a key and can forge one packet can
   aim its own traffic at a stranger, though the relay sends no more than the device sends it.
+- The relay can only tell that a `move` is late once a later request has arrived, since data has no
+  number. Until then the move is carried out, and the device's next `renew` puts it right.
+- It doesn't know an address that the machine gains after the start, or another relay's. A device
+  that has a key and can forge those can make packets go round in a loop.
 - Someone who can both read and outrun a device's packets can put themselves on its path.
 - Sessions are kept in memory, so a restart ends them. There's no limit on a session's bandwidth.
 - Datagrams that the system discards before the relay reads them, as in a flood, aren't counted.

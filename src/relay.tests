@@ -201,6 +201,18 @@ test "one empty packet from an invited peer lets the caller send it any amount" 
   }
 }
 
+// NOTES.md asks whether this is what the owner wants.
+test "an invitation for a relay address outlives the caller who had it, if it's kept up" {
+  var bench = Bench(), ann = bench.join("ann"), bo = bench.join("bo")
+  expect bench.ask(edit bo, :release) == :done
+  bench.now += 1m
+  expect bench.ask(edit ann, :invite([bo.address])) == :done
+  bench.now += 4m
+  expect bench.join("cy").address == bo.address
+  expect bench.relay.from_neighbor(0, 1, "hi", bench.now).action
+    == :to_caller(home(), ann.data_from(bo.address, "hi"))
+}
+
 test "an invitation lasts five minutes from its renewal, and traffic doesn't renew it" {
   var bench = Bench(), ann = bench.join("ann")
   _ = bench.ask(edit ann, :invite([peer_address(1), peer_address(2)]))
