@@ -38,8 +38,8 @@ These hold for every datagram and every state of the relay. The numbers are thos
 
 **Who gets through (1, 2)**
 - A peer's packet is passed on exactly when that peer is invited and the session is live, unless it's
-  too large or forges a relay address. It goes whole to the session's confirmed address, behind the
-  exact header for that peer and that port.
+  too large, has no source or forges a relay address. It goes whole to the session's confirmed
+  address, behind the exact header for that peer and that port.
 - Only a signed, fresh `invite` that lists a peer invites it, and for 5 minutes.
 - A caller's data leaves only if it came from the confirmed address, and only for the invited peer
   that it named. That peer has to have spoken to this session, with no gap in its invitation since,
@@ -53,9 +53,9 @@ These hold for every datagram and every state of the relay. The numbers are thos
 - A request that's wrongly signed, or was already accepted, or is older than one that was accepted
   or challenged, gets no reply and changes nothing but the counts of drops. So a delayed one can't
   move a session back once a later one has arrived, from any address.
-- A session starts at, or moves to, only an address that has just returned its cookie, and never
-  one that the relay knows as its own. A move also needs the session's signature. No request changes
-  another session.
+- A session starts at, or moves to, only an address that has just returned its cookie, and never a
+  relay address, under any host that the relay knows as its own. A move also needs the session's
+  signature. No request changes another session.
 - A cookie is accepted only if it has the tag for its sender's address and a date less than 10
   seconds old. The key for that tag comes from 32 random bytes that are drawn at the start.
 - A signed, fresh request to a live session is answered if it comes from the confirmed address, or
