@@ -56,8 +56,9 @@ These hold for every datagram and every state of the relay. The numbers are thos
 - A session starts at, or moves to, only an address that has just returned its cookie, and never a
   relay address, under any host that the relay knows as its own. A move also needs the session's
   signature. No request changes another session.
-- A cookie is accepted only if it has the tag for its sender's address and a date less than 10
-  seconds old. The key for that tag comes from 32 random bytes that are drawn at the start.
+- A cookie is accepted only if it has the tag for its sender's address and its date. It's good as
+  soon as it's issued, and never 10 seconds or more after that. The key for that tag comes from 32
+  random bytes that are drawn at the start.
 - A signed, fresh request to a live session is answered if it comes from the confirmed address, or
   is a `move` with a good cookie. `renew`, `release` and `move` then take effect, and so do `invite`
   and `bind` when they're clear of the quotas and of other bindings. Invitations that haven't
@@ -89,7 +90,7 @@ nor can a datagram's bytes or its source.
 
 ## What's only tested
 - That a well-formed request is parsed and a malformed one is refused, and the bytes of signed replies.
-- That a cookie which was just issued is accepted, that a valid `allocate` gets an address, and the
+- That a cookie stays good for all of its 10 seconds, that a valid `allocate` gets an address, and the
   limit of 32 addresses for a device.
 - `invite` and `bind` at the edge of their quotas, and which code a refusal has.
 - Which reason a drop is given, the order of a report's counts, and the log's text.

@@ -19,6 +19,12 @@ pub fn Cookies.new(seed: [u8], now: MonotonicTime) -> Cookies {
 }
 
 pub fn Cookies.issue(self, address: net.Peer, now: MonotonicTime) -> Cookie {
+  // A challenge can be answered at once, and never 10 seconds or more after it was sent.
+  claim @confirms(result, address, now)
+  claim every later: MonotonicTime {
+    if @confirms(result, address, later) { later - now < 10s }
+  }
+
   @dated(address, u64.of((now - @started).ms()) else clock_went_back())
 }
 
@@ -45,6 +51,8 @@ spec fn bytes_of_sender(sender: net.Peer) -> [u8] {
 
 // A cookie is its date, and then a tag for that date and the address.
 fn Cookies.dated(self, address: net.Peer, issued_ms: u64) -> Cookie {
+  claim result.be64(0) == issued_ms
+
   date = issued_ms.be_bytes()
   var subject = copy date[..]
   if address.endpoint() is some(endpoint) {
