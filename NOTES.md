@@ -9,6 +9,10 @@
   devices on two different relays can't reach each other. That one packet may be empty or forged, and
   the peer can then be sent any amount. Holding a peer to the bytes that it has sent would close that
   gap, but would cut off a call whenever one side is muted or only listens.
+- **Should data overtake a delayed `move`?** Only a later request does, since data has no number. So
+  if a device answers a challenge at home and goes straight back to cellular, a `move` that's held up
+  for less than 10 seconds still takes the session home, until the device's next request. Numbering
+  and signing data would close that, but would undo what channels save in header space.
 - **May a caller invite a private or loopback address?** It may invite any. So that one forged packet
   can also open a service on the relay's own machine or network. Refusing such peers would close
   that, but would rule out a media server beside the relay.

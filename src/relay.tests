@@ -428,6 +428,21 @@ test "a delayed move is ignored once the device has been heard from a newer netw
   expect bench.path_of(ann) == cafe
 }
 
+// This is the limit of rule 4 that README.md admits.
+test "a delayed move is carried out if only data has overtaken it, until the device asks again" {
+  var bench = Bench(), ann = bench.join_with_peer("ann")
+  bench.move_to(edit ann, cellular())
+  home_cookie = bench.cookie_at(edit ann, home())
+  delayed = ann.request(:move(home_cookie))
+  expect bench.path_of(ann) == cellular()
+  expect bench.send(ann.data_to(peer_address(1), "yo"), cellular()) is :to_peer(_, _, _)
+
+  expect bench.exchange(home(), ann.key, delayed) == :done
+  expect bench.path_of(ann) == home()
+  bench.move_to(edit ann, cellular())
+  expect bench.path_of(ann) == cellular()
+}
+
 test "an eavesdropper's copy neither takes the session nor cancels the real request" {
   var bench = Bench(), ann = bench.join_with_peer("ann")
   cookie = bench.cookie_at(edit ann, cellular())
