@@ -50,9 +50,10 @@ These hold for every datagram and every state of the relay. The numbers are thos
   session and no key. That says nothing of timing.
 
 **Requests and moves (3, 4)**
-- A request that's wrongly signed, or was already accepted, or is older than one that was accepted
-  or challenged, gets no reply and changes nothing but the counts of drops. So a delayed one can't
-  move a session back once a later one has arrived, from any address.
+- A request that's wrongly signed gets no reply, and changes nothing but the counts of drops. The
+  same goes for a session's request that was already accepted, or is older than one that was accepted
+  or challenged. So a delayed one can't move a session back once a later one has arrived, from any
+  address. A repeated `allocate` may be answered, but it moves no session.
 - A session starts at, or moves to, only an address that has just returned its cookie, and never a
   relay address, under any host that the relay knows as its own. A move also needs the session's
   signature. No request changes another session.
@@ -113,6 +114,9 @@ every address in use.
   number. Until then the move is carried out, and the device's next `renew` puts it right.
 - It doesn't know an address that the machine gains after the start, or another relay's. A device
   that has a key and can forge those can make packets go round in a loop.
+- If `--host` is `0.0.0.0` or `::`, Stet's runtime remembers which of the machine's addresses each of
+  the latest 16,384 or more senders wrote to. After a flood from more sources than that, a caller's
+  packets may leave from another address. So on a machine that has several, give one as `--host`.
 - Someone who can both read and outrun a device's packets can put themselves on its path.
 - Sessions are kept in memory, so a restart ends them. There's no limit on a session's bandwidth.
 - Datagrams that the system discards before the relay reads them, as in a flood, aren't counted.
