@@ -33,6 +33,11 @@ device can ask for its own session's. It runs on one core, and on a small machin
 forwarded over 200,000 voice-sized packets a second in 4 MB of memory. Anybody can raise that
 by 64 KB for each relay address, by sending it a datagram of that size.
 
+**Restart on another range of ports.** Addresses don't rest across a restart. A peer, such as a media
+server, may still be sending to a caller's old address, and if its next holder invites that peer, he
+gets those packets. So alternate between two ranges with `--first-port` and `--last-port`, and leave
+each unused for at least 5 minutes.
+
 ## What's proved
 These hold for every datagram and every state of the relay. The numbers are those of NOTES.md's rules.
 
