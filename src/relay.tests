@@ -201,16 +201,68 @@ test "one empty packet from an invited peer lets the caller send it any amount" 
   }
 }
 
-// NOTES.md asks whether this is what the owner wants.
-test "an invitation for a relay address outlives the caller who had it, if it's kept up" {
-  var bench = Bench(), ann = bench.join("ann"), bo = bench.join("bo")
-  expect bench.ask(edit bo, :release) == :done
-  bench.now += 1m
-  expect bench.ask(edit ann, :invite([bo.address])) == :done
-  bench.now += 4m
-  expect bench.join("cy").address == bo.address
-  expect bench.relay.from_neighbor(0, 1, "hi", bench.now).action
-    == :to_caller(home(), ann.data_from(bo.address, "hi"))
+// Returns what becomes of a caller's packet for another relay address.
+fn Bench.send_across(edit self, frame: [u8], sender: net.Peer = home()) -> Action {
+  action = @send(frame, sender)
+  :to_neighbor(slot, neighbor, payload) = action else return action
+  @perform(@relay.from_neighbor(neighbor, slot, payload, @now))
+}
+
+// Ann renews her invitation for Bo's address after he has gone, and Cy is then given that address.
+fn Bench.replace_bo_with_cy(edit self) -> (Caller, Caller) {
+  var ann = @join("ann"), bo = @join("bo")
+  expect @ask(edit ann, :invite([bo.address])) == :done
+  expect @ask(edit bo, :invite([ann.address])) == :done
+  expect @ask(edit ann, :bind(0x4000, bo.address)) == :done
+  expect @ask(edit bo, :release) == :done
+  @now += 1m
+  expect @ask(edit ann, :invite([bo.address, peer_address(1)])) == :done
+  @now += 4m + 1s
+  var cy = @join("cy")
+  expect cy.address == bo.address
+  expect @ask(edit cy, :invite([ann.address])) == :done
+  (ann, cy)
+}
+
+test "an address's next holder doesn't inherit an invitation for it" {
+  var bench = Bench()
+  var (ann, cy) = bench.replace_bo_with_cy()
+  expect bench.send_across(cy.data_to(ann.address, "psst")) == :drop(:not_invited)
+  expect bench.send_across(ann.on_channel(0x4000, "for bo")) == :drop(:not_invited)
+  expect bench.ask(edit ann, :report) is :report(counts) and counts[11] == 2
+  expect bench.ask(edit ann, :bind(0x4000, cy.address)) == :refused(5)
+  expect bench.peer_sends(peer(1), ann) == :to_caller(home(), ann.data_from(peer_address(1), "hi"))
+}
+
+test "a later invite admits the new holder, whose repeated allocate and move end nothing" {
+  var bench = Bench()
+  var (ann, cy) = bench.replace_bo_with_cy()
+  expect bench.ask(edit ann, :invite([cy.address])) == :done
+  bench.expect_call(ann, cy, home())
+  expect bench.join("cy").address == cy.address
+  bench.expect_call(ann, cy, home())
+  bench.move_to(edit cy, cellular())
+  bench.expect_call(ann, cy, cellular())
+}
+
+fn Bench.expect_call(edit self, ann: Caller, cy: Caller, cy_at: net.Peer) {
+  expect @send_across(cy.data_to(ann.address, "hi"), cy_at)
+    == :to_caller(home(), ann.on_channel(0x4000, "hi"))
+  expect @send_across(ann.on_channel(0x4000, "yo"))
+    == :to_caller(cy_at, cy.data_from(ann.address, "yo"))
+}
+
+test "an invitation for an unused address ends when it's given out, and leaves room for another" {
+  var bench = Bench(), ann = bench.join("ann")
+  peers = List.filled_by(63, i => peer_address(u16(i))) + [relay_address(1)]
+  expect bench.ask(edit ann, :invite(peers)) == :done
+  expect bench.ask(edit ann, :invite([peer_address(100)])) == :refused(4)
+
+  var bo = bench.join("bo")
+  expect bo.address == relay_address(1)
+  expect bench.ask(edit ann, :invite([peer_address(100)])) == :done
+  expect bench.ask(edit bo, :invite([ann.address])) == :done
+  expect bench.send_across(bo.data_to(ann.address, "psst")) == :drop(:not_invited)
 }
 
 test "an invitation lasts five minutes from its renewal, and traffic doesn't renew it" {
