@@ -177,6 +177,13 @@ pub fn Relay.from_caller(edit self, sender: net.Peer, datagram: [u8], now: Monot
     }
   }
 
+  // When an address gets a new holder, nobody has an invitation for it.
+  claim every given in 0..@addresses.count {
+    if @has_new_holder(given, old self, now) {
+      every slot in 0..@addresses.count { @invited_until(slot, @addresses.at(given)) is none }
+    }
+  }
+
   // Nothing that a caller sends makes a peer count as having spoken.
   claim every slot in 0..@addresses.count {
     if @session_at(slot) is some(after) {

@@ -22,6 +22,14 @@ spec fn Relay.has_rested(self, slot: Int, now: MonotonicTime) -> Bool {
   not (@session_at(slot) is some(session) and now < session.expires + 5m)
 }
 
+// The slot's session isn't the one that was there, or is live where none was.
+spec fn Relay.has_new_holder(self, slot: Int, before: Relay, now: MonotonicTime) -> Bool {
+  @session_at(slot) is some(new) and match before.session_at(slot) {
+    some(was) => new.key != was.key or was.expires <= now < new.expires
+    none => true
+  }
+}
+
 // The datagram is a request, signed by the device or the session that it names.
 spec fn Relay.is_signed_request(self, datagram: [u8]) -> Bool {
   match wire.parse(datagram) {
