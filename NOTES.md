@@ -4,9 +4,6 @@
 - **May a caller invite a private or loopback address?** It may invite any. So that one forged packet
   can also open a service on the relay's own machine or network. Refusing such peers would close
   that, but would rule out a media server beside the relay.
-- **Should an invitation for a relay address end with the caller who had it?** It doesn't. If it's
-  renewed after that caller has gone, it admits whoever gets the address next, 5 minutes later or
-  more. The alternative is to tie it to the session, so that the device has to invite again.
 - **Should a send ever wait?** If a socket's send buffer is full, the relay waits for up to 10
   seconds, and at the main port every caller's requests and data wait behind it. Giving up sooner
   would keep the others talking, but would drop packets in a burst that would have got through.
@@ -21,6 +18,7 @@
 6. My relay address is mine alone until it expires, and it rests before anyone else gets it,
    unless the relay restarts.
 7. Every packet that the relay reads is reported, either as carried or as dropped with a reason.
+8. An invitation never admits a caller who was given that relay address after I last sent it.
 
 ## Other rules
 PROTOCOL.md has the lifetimes, quotas and sizes.
@@ -33,6 +31,7 @@ PROTOCOL.md has the lifetimes, quotas and sizes.
   at `--host`, and at `0.0.0.0` or `::`.
 - If `--host` is `0.0.0.0`, `::` or a name, every address that the machine has at the start counts as
   the relay's own, and it won't start if the system can't list them.
+- An `invite` counts from when it reaches the relay, which can't tell when it was sent.
 - A request that's challenged overtakes earlier ones too, but doesn't use up its own number.
 - A session that has ended refuses `report` too, so a device asks for that before `release`.
 - The log's totals count from the start, and leave out any reason that has had no drops.

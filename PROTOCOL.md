@@ -70,6 +70,9 @@ a peer nothing until a packet has come from it under that invitation.
 A peer can also be another address of the same relay, which suits two devices that are both behind
 strict NATs. Once each has invited the other's relay address, either may speak first.
 
+When an address is given to a new session, every invitation for it ends, as if it had expired. Other
+invitations and all channel bindings keep their times. A repeated `allocate` or a move ends nothing.
+
 Between the device and the main port, each packet has a header. Its port is the relay address's.
 
     to a peer     0x20 | port (2) | peer (endpoint) | payload

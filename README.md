@@ -61,7 +61,8 @@ These hold for every datagram and every state of the relay. The numbers are thos
   address. A repeated `allocate` may be answered, but it moves no session.
 - A session starts at, or moves to, only an address that has just returned its cookie, and never a
   relay address, under any host that the relay knows as its own. A move also needs the session's
-  signature. No request changes another session.
+  signature. No request changes another session, except to end its invitation for an address that
+  has just been given out.
 - A cookie is accepted only if it has the tag for its sender's address and its date. It's good as
   soon as it's issued, and never 10 seconds or more after that. The key for that tag comes from 32
   random bytes that are drawn at the start.
@@ -72,10 +73,11 @@ These hold for every datagram and every state of the relay. The numbers are thos
 - Each field that the parser returns comes from where PROTOCOL.md puts it, and in a request, from
   bytes that the tag covers. Keys and tags follow PROTOCOL.md's formulas.
 
-**Channels and addresses (5, 6)**
+**Channels and addresses (5, 6, 8)**
 - A channel carries only its own peer's packets. Its number isn't bound to another peer, and a relay
   address isn't given to another session, until 5 minutes after it has expired.
-- A new session lasts 10 minutes, and inherits no invitation, channel or count.
+- A new session lasts 10 minutes, and inherits no invitation, channel or count. When it starts, no
+  session is left with an invitation for its address.
 
 **Reports (7)**
 - Each decision about a datagram is sent as it was decided, from the right socket, and recorded once.
@@ -115,6 +117,9 @@ every address in use.
   peer's source address, even an empty or a forged one, lets the caller send that peer any amount,
   for as long as it renews the invitation. So a device that has a key and can forge one packet can
   aim its own traffic at a stranger, though the relay sends no more than the device sends it.
+- An `invite` that arrives after an address has been given out again admits its new holder, even on
+  the last one's channel, since the relay can't tell it from a renewal. That includes one that was
+  delayed on its way. So stop renewing an invitation when its call ends.
 - The relay can only tell that a `move` is late once a later request has arrived, since data has no
   number. Until then the move is carried out, and the device's next `renew` puts it right.
 - It doesn't know an address that the machine gains after the start, or another relay's. A device

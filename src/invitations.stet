@@ -88,6 +88,14 @@ pub fn Invitations.invite(edit self, peers: [Endpoint], now: MonotonicTime) -> B
   true
 }
 
+pub fn Invitations.end(edit self, peer: Endpoint) {
+  claim every other: Endpoint {
+    @by_peer.get(other) == if other == peer { none } else { (old @by_peer).get(other) }
+  }
+
+  @by_peer.swap_remove(peer)
+}
+
 pub fn Invitations.note_packet_from(edit self, sender: net.Peer) {
   claim every peer: Endpoint { @expiry_of(peer) == (old self).expiry_of(peer) }
 

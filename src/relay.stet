@@ -102,11 +102,13 @@ pub fn Relay.from_caller(edit self, sender: net.Peer, datagram: [u8], now: Monot
     }
   }
 
-  // A request changes only the session that it names, or else starts one at a free address.
+  // A request changes only the session that it names, or else starts one at a free address and
+  // ends the invitations for that.
   claim every slot in 0..@addresses.count {
     identical(@session_at(slot), (old self).session_at(slot)) or match wire.parse(datagram) {
       some(:request(header, _)) => header.port == @addresses.first_port + slot
-      some(:allocate(_, _)) => (old self).has_rested(slot, now)
+      some(:allocate(_, _)) =>
+        (old self).has_rested(slot, now) or @is_bystander(slot, old self, now)
       else => false
     }
   }
@@ -155,7 +157,7 @@ pub fn Relay.from_caller(edit self, sender: net.Peer, datagram: [u8], now: Monot
     if @session_at(slot) is some(after)
         and (after.path != (old self).session_at(slot)?.path
           or (wire.parse(datagram) is some(:allocate(_, _))
-            and not identical(@session_at(slot), (old self).session_at(slot)))) {
+            and not @is_bystander(slot, old self, now))) {
       after.path == sender
         and cookie_in(wire.parse(datagram)) is some(cookie)
         and @cookies.confirms(cookie, sender, now)
@@ -188,6 +190,7 @@ pub fn Relay.from_caller(edit self, sender: net.Peer, datagram: [u8], now: Monot
   claim every slot in 0..@addresses.count {
     if @session_at(slot) is some(after) {
       after.invitations.by_peer.is_empty()
+        or @is_bystander(slot, old self, now)
         or ((old self).session_at(slot) is some(before)
           and after.key == before.key
           and after.invitations.hears_nobody_new(before.invitations, now))
@@ -459,6 +462,7 @@ fn Relay.allocate(
   // A new session lasts 10 minutes, and inherits nothing from the last one at its address.
   claim every slot in 0..@addresses.count {
     identical(@session_at(slot), (old self).session_at(slot))
+      or @is_bystander(slot, old self, now)
       or (@session_at(slot) is some(new)
         and result == :allocated(@addresses.at(slot), new.origin.salt)
         and new.key == key.for_session(nonce, new.origin.salt)
@@ -493,8 +497,26 @@ fn Relay.allocate(
   free = @sessions.find_where(entry => is_free(entry, now)) else return :refused(:relay_full)
 
   origin = Origin { device: request.device, nonce, salt: salt_from(request.cookie) }
+  end_invitations(edit @sessions, @addresses.at(free))
   @sessions[free] = Session(origin, key, sender, now)
   :allocated(@addresses.at(free), origin.salt)
+}
+
+// Whoever invited this address meant its last holder, or nobody.
+fn end_invitations(edit sessions: List<Session?>, address: Endpoint) {
+  claim sessions.size == (old sessions).size
+  claim every slot in 0..sessions.size {
+    match (sessions[slot], (old sessions)[slot]) {
+      (some(new), some(was)) => new.is_same_but_for_invitations(was) and every peer: Endpoint {
+        new.invitation_for(peer) == if peer == address { none } else { was.invitation_for(peer) }
+      }
+      (new, was) => new is none and was is none
+    }
+  }
+
+  for edit entry in sessions {
+    if edit entry is some(session) { session.end_invitation(address) }
+  }
 }
 
 fn is_free(entry: Session?, now: MonotonicTime) -> Bool {

@@ -30,6 +30,21 @@ spec fn Relay.has_new_holder(self, slot: Int, before: Relay, now: MonotonicTime)
   }
 }
 
+// The session is as it was, but may have lost its invitation for an address that was just given
+// out.
+spec fn Relay.is_bystander(self, slot: Int, before: Relay, now: MonotonicTime) -> Bool {
+  @session_at(slot) is some(new)
+    and before.session_at(slot) is some(was)
+    and new.is_same_but_for_invitations(was)
+    and every peer: Endpoint {
+      new.invitation_for(peer) == was.invitation_for(peer)
+        or (new.invitation_for(peer) is none
+          and @addresses.slot_of(peer) is some(given)
+          and before.has_rested(given, now)
+          and @session_at(given)?.expires == now + 10m)
+    }
+}
+
 // The datagram is a request, signed by the device or the session that it names.
 spec fn Relay.is_signed_request(self, datagram: [u8]) -> Bool {
   match wire.parse(datagram) {

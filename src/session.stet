@@ -3,7 +3,7 @@ import addr { Endpoint }
 import net
 import ./channels { Channels }
 import ./cookies { Cookies }
-import ./invitations { Invitations }
+import ./invitations { Invitation, Invitations }
 import ./signing { SigningKey }
 import ./traffic { Fate, Traffic }
 import ./wire { Command, PeerName, Reply, Salt }
@@ -58,6 +58,14 @@ pub spec fn Session.has_same_terms(self, before: Session) -> Bool {
     }
 }
 
+pub spec fn Session.is_same_but_for_invitations(self, before: Session) -> Bool {
+  identical(self, Session { ..before, invitations: @invitations })
+}
+
+pub spec fn Session.invitation_for(self, peer: Endpoint) -> Invitation? {
+  @invitations.by_peer.get(peer)
+}
+
 pub spec fn Session.is_name_of(self, name: PeerName, peer: Endpoint, now: MonotonicTime) -> Bool {
   match name {
     :address(named) => named == peer
@@ -102,6 +110,8 @@ pub fn Session.peer_named(self, name: PeerName, now: MonotonicTime) -> Endpoint?
 }
 
 pub fn Session.record(edit self, fate: Fate) { @traffic.record(fate) }
+
+pub fn Session.end_invitation(edit self, peer: Endpoint) { @invitations.end(peer) }
 
 pub fn Session.note_packet_from(edit self, sender: net.Peer) {
   @invitations.note_packet_from(sender)
