@@ -202,6 +202,27 @@ test "behind a NAT, callers are given the public address, and reach each other b
   })
 }
 
+test "a caller of a public relay can't reach a service on the relay's machine" {
+  with_machine(() => {
+    start_relay("--host 127.0.0.1 --public 203.0.113.5")
+    var eve = join("eve"), bo = join("bo")
+    service = open_peer("service", 5000)
+    expect ask("eve", edit eve, :invite([service, bo.address])) == :done
+    expect ask("bo", edit bo, :invite([eve.address])) == :done
+
+    expect send("eve", eve.data_to(service, "query")).is_empty()
+    peer_sends("service", eve, "answer")
+    expect receive("eve").is_empty()
+    expect send("eve", eve.data_to(service, "query")).is_empty() and receive("service").is_empty()
+    peer_sends("stranger", eve, "psst")
+
+    expect send("eve", eve.data_to(bo.address, "hello")).is_empty()
+    expect receive("bo") == bo.data_from(eve.address, "hello")
+    expect send("bo", bo.data_to(eve.address, "hi")).is_empty()
+    expect receive("eve") == eve.data_from(bo.address, "hi")
+  })
+}
+
 // A scene can't forge a source, so this calls the rules with the addresses that main would use.
 fn is_challenged(host: net.Host, source: Str) -> Bool {
   addresses = read_addresses(Options { host, public: addr.parse("203.0.113.1") })
