@@ -1,12 +1,16 @@
 // The relay addresses, which are a range of ports on one host. Each is known by its slot, which
-// counts from 0.
+// counts from 0. Where the relay is also decides which peers are forbidden.
 import addr { Addr, Endpoint, Net }
+
+// `Addr.scope` doesn't count these as private, but carriers and clouds use them that way.
+const shared_hosts = addr.parse_net("100.64.0.0/10") else panic("it's a network")
 
 pub data Addresses {
   host: Addr,  // the one that callers are given
   first_port: u16,
   count: Size,
-  listening_on: List<Net> = [],  // the hosts that the sockets have, which differ behind a NAT
+  listening_on: List<Net> = [],   // the hosts that the sockets have, which differ behind a NAT
+  allowed_peers: List<Net> = [],  // hosts that are never forbidden
 } where first_port >= 1, count >= 1, first_port + count <= 65_536
 
 pub fn Addresses.at(self, slot: Int) -> Endpoint {
@@ -36,9 +40,32 @@ pub fn Addresses.leads_back(self, endpoint: Endpoint) -> Bool {
   claim if @slot_of(endpoint) is not none { result }
   claim if @slot_of_port(endpoint.port) is none { not result }
 
-  Endpoint { address, port } = endpoint
-  @slot_of_port(port) is not none
-    and (address == @host
-      or address.scope() is :unspecified  // The system takes this to mean itself.
-      or @listening_on.any(hosts => hosts.contains(address)))
+  @slot_of_port(endpoint.port) is not none and @is_own_host(endpoint.address)
+}
+
+// Returns whether this peer is on the relay's own machine or network, where callers have no
+// business.
+pub fn Addresses.forbids(self, peer: Endpoint) -> Bool {
+  // Callers can always reach each other, and the hosts that the operator has allowed.
+  claim if @slot_of(peer) is not none { not result }
+  claim if @allowed_peers.any(hosts => hosts.contains(peer.address)) { not result }
+
+  (is_inner(peer.address) or @is_own_host(peer.address))
+    and @slot_of(peer) is none
+    and not is_inner(@host)
+    and not @allowed_peers.any(hosts => hosts.contains(peer.address))
+}
+
+fn Addresses.is_own_host(self, host: Addr) -> Bool {
+  host == @host
+    or host.scope() is :unspecified  // The system takes this to mean itself.
+    or @listening_on.any(hosts => hosts.contains(host))
+}
+
+fn is_inner(host: Addr) -> Bool {
+  match host.scope() {
+    :loopback | :private | :link_local | :multicast | :unspecified => true
+    :special => shared_hosts.contains(host.destination())
+    :public => false
+  }
 }

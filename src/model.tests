@@ -9,7 +9,7 @@ import ./relay { Action, Relay }
 
 // These are few, so that random events often name the same ones.
 type Place = home | cellular | cafe
-type Friend = bo | cy
+type Friend = bo | cy | intranet  // The last is at a private address, so it's forbidden.
 type Number = first | second
 
 table Pause | time: Duration {
@@ -32,10 +32,14 @@ type Event =
   | send_on(Number, Place)
 
 fn Place.address(self) -> net.Peer { net.fake_sender([192, 0, 2, u8(Int(self))], 5000) }
-fn Friend.address(self) -> net.Peer { net.fake_sender([198, 51, 100, 7], u16(Int(self) + 1)) }
+
+fn Friend.address(self) -> net.Peer {
+  net.fake_sender(@endpoint().address.bytes(), @endpoint().port)
+}
 
 fn Friend.endpoint(self) -> Endpoint {
-  Endpoint { address: :v4(0xc633_6407), port: u16(Int(self) + 1) }
+  host: u32 = if self is :intranet { 0x0a00_0007 } else { 0xc633_6407 }
+  Endpoint { address: :v4(host), port: u16(Int(self) + 1) }
 }
 
 fn Number.channel(self) -> u16 {
@@ -64,8 +68,12 @@ type World {
 
 fn World.new() -> World {
   now = Clock.monotonic()
-  var relay =
-    Relay(Addresses { host: :v4(1), first_port: 20_000, count: 1 }, device.secret, "seed", now)
+  var relay = Relay(
+    Addresses { host: :v4(0xcb00_7101), first_port: 20_000, count: 1 },
+    device.secret,
+    "seed",
+    now,
+  )
   :challenge(cookie) = allocate(edit relay, no_cookie, now) else panic("no challenge")
   caller = Caller("ann", 1, allocate(edit relay, cookie, now))
   World {
@@ -159,7 +167,7 @@ fn World.ask(edit self, wish: Wish, from: Place) { @deliver(@write(wish), from) 
 fn World.friend_sends(edit self, friend: Friend) {
   action = @relay.from_peer(0, friend.address(), "hi", @now).action
   peer = friend.endpoint()
-  if not @is_invited(peer) {
+  if not @is_invited(peer) or friend is :intranet {
     expect action is :drop(_)
     return
   }
@@ -222,7 +230,7 @@ test "the relay agrees with the model, whatever the network does" (events: List<
 test "the relay agrees with the model through a long call" {
   var world = World(), rng = random.new(each(u64(1), 2, 3))
   for _ in 0..3000 {
-    friend = Friend.all[rng.below(2)]
+    friend = Friend.all[rng.below(3)]
     number = Number.all[rng.below(2)]
     place = if rng.below(4) == 0 { Place.all[rng.below(3)] } else { world.path }
     world.play(match rng.below(9) {

@@ -68,9 +68,9 @@ spec fn Relay.is_stale_request(self, datagram: [u8]) -> Bool {
     and header.number <= session.last_number
 }
 
-// A packet is passed on exactly when its sender is invited and it fits. It then goes whole to the
-// session's confirmed address, behind a header that names that peer and the session's port.
-// Otherwise nothing is sent to anybody.
+// A packet is passed on exactly when its sender is invited and isn't forbidden, and it fits. It
+// then goes whole to the session's confirmed address, behind a header that names that peer and the
+// session's port. Otherwise nothing is sent to anybody.
 spec fn Relay.is_right_for_packet(
   self,
   action: Action,
@@ -81,6 +81,7 @@ spec fn Relay.is_right_for_packet(
 ) -> Bool {
   if @session_at(slot) is some(session)
       and session.has_invited(peer, now)
+      and not @addresses.forbids(peer)
       and payload.size <= 65_486 {
     action is :to_caller(path, frame)
       and path == session.path
@@ -92,7 +93,7 @@ spec fn Relay.is_right_for_packet(
 }
 
 // The datagram is this payload for this peer, from the confirmed address of a session that has
-// invited it. The peer has spoken, unless it's another address of this relay.
+// invited it. The peer isn't forbidden, and has spoken unless it's another address of this relay.
 spec fn Relay.may_send(
   self,
   sender: net.Peer,
@@ -105,6 +106,7 @@ spec fn Relay.may_send(
   @session_at(slot) is some(session)
     and session.path == sender
     and session.has_invited(peer, now)
+    and not @addresses.forbids(peer)
     and (@heard_from(slot, peer) is not none or @addresses.slot_of(peer) is not none)
     and wire.parse(datagram) is some(:data(port, name, sent))
     and port == @addresses.first_port + slot
