@@ -1,9 +1,6 @@
 # Notes
 
 ## Open questions about the spec
-- **May a caller invite a private or loopback address?** It may invite any. So that one forged packet
-  can also open a service on the relay's own machine or network. Refusing such peers would close
-  that, but would rule out a media server beside the relay.
 - **Should a send ever wait?** If a socket's send buffer is full, the relay waits for up to 10
   seconds, and at the main port every caller's requests and data wait behind it. Giving up sooner
   would keep the others talking, but would drop packets in a burst that would have got through.
@@ -19,6 +16,7 @@
    unless the relay restarts.
 7. Every packet that the relay reads is reported, either as carried or as dropped with a reason.
 8. An invitation never admits a caller who was given that relay address after I last sent it.
+9. Nothing is ever carried to or from a forbidden peer.
 
 ## Other rules
 PROTOCOL.md has the lifetimes, quotas and sizes.
@@ -31,6 +29,7 @@ PROTOCOL.md has the lifetimes, quotas and sizes.
   at `--host`, and at `0.0.0.0` or `::`.
 - If `--host` is `0.0.0.0`, `::` or a name, every address that the machine has at the start counts as
   the relay's own, and it won't start if the system can't list them.
+- A NAT64 (64:ff9b::/96) or 6to4 (2002::/16) address is inner if the IPv4 address inside it is.
 - An `invite` counts from when it reaches the relay, which can't tell when it was sent.
 - A request that's challenged overtakes earlier ones too, but doesn't use up its own number.
 - A session that has ended refuses `report` too, so a device asks for that before `release`.

@@ -81,6 +81,23 @@ Between the device and the main port, each packet has a header. Its port is the 
 A payload has 0 to 65,486 bytes. Data isn't signed or encrypted, so use SRTP or the like inside it.
 The relay only takes it from the session's confirmed address.
 
+## Forbidden peers
+A peer is *forbidden* if its host is one that the relay knows as its own, or is *inner*:
+
+| Kind | Hosts |
+|-|-|
+| loopback | 127.0.0.0/8, ::1 |
+| private | 10.0.0.0/8, 100.64.0.0/10, 172.16.0.0/12, 192.168.0.0/16, fc00::/7 |
+| link-local | 169.254.0.0/16, fe80::/10 |
+| multicast | 224.0.0.0/4, ff00::/8 |
+| unspecified | 0.0.0.0, :: |
+
+The relay addresses that callers are given are never forbidden, and if their host is itself inner,
+no peer is. A caller's own address may be anywhere.
+
+`invite` and `bind` treat a forbidden peer like any other, but every packet from it or for it is
+dropped.
+
 ## Channels
 `bind` gives an invited peer a number from 0x4000 to 0x7fff, for 10 minutes from the latest `bind`.
 That peer's packets then arrive with a shorter header, and the device may send with it too.
@@ -128,6 +145,7 @@ from peers. Then comes a count of drops for each of these reasons, which the rel
 | peer_not_heard | is for a peer that hasn't sent anything yet |
 | too_large | has a payload of over 65,486 bytes |
 | send_failed | was to be passed on or answered, but the system wouldn't send it |
+| peer_forbidden | is from or for an invited peer that's forbidden. This wins over too_large and peer_not_heard |
 
 A packet between two callers of one relay counts twice: as sent by one, and as passed on or dropped
 for the other.

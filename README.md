@@ -41,14 +41,17 @@ each unused for at least 5 minutes.
 ## What's proved
 These hold for every datagram and every state of the relay. The numbers are those of NOTES.md's rules.
 
-**Who gets through (1, 2)**
+**Who gets through (1, 2, 9)**
+- Nothing is carried to or from a peer that the relay takes to be forbidden. Which peers those are is
+  only tested, except that a relay address is never one.
 - A peer's packet is passed on exactly when that peer is invited and the session is live, unless it's
-  too large, has no source or forges a relay address. It goes whole to the session's confirmed
-  address, behind the exact header for that peer and that port.
+  too large, has no source, forges a relay address or is from a forbidden peer. It goes whole to the
+  session's confirmed address, behind the exact header for that peer and that port.
 - Only a signed, fresh `invite` that lists a peer invites it, and for 5 minutes.
 - A caller's data leaves only if it came from the confirmed address, and only for the invited peer
   that it named. That peer has to have spoken to this session, with no gap in its invitation since,
-  unless it's another address of this relay. All such data does leave, unless it's too large.
+  unless it's another address of this relay. All such data does leave, unless it's too large or
+  for a forbidden peer.
 - A datagram at the main port gets at most one reply. Unless its sender is the session's confirmed
   address, the reply is no larger than the datagram.
 - What's sent back to someone with neither a signature nor the session's address depends on no

@@ -148,8 +148,9 @@ test "a packet between two callers is in each one's report, as sent and as recei
     expect send("ann", ann.data_to(bo.address, "hi")).is_empty()
     expect receive("bo") == bo.data_from(ann.address, "hi")
 
-    expect ask("ann", edit ann, :report) == :report([1, 2, 7, 0, 0, 0, 0, 0, 0, 0, 0, 0, 0, 0, 0])
-    expect ask("bo", edit bo, :report) == :report([1, 0, 0, 1, 2, 0, 0, 0, 0, 0, 0, 1, 0, 0, 0])
+    expect ask("ann", edit ann, :report)
+      == :report([1, 2, 7, 0, 0, 0, 0, 0, 0, 0, 0, 0, 0, 0, 0, 0])
+    expect ask("bo", edit bo, :report) == :report([1, 0, 0, 1, 2, 0, 0, 0, 0, 0, 0, 1, 0, 0, 0, 0])
   })
 }
 
@@ -215,6 +216,11 @@ test "a caller of a public relay can't reach a service on the relay's machine" {
     expect receive("eve").is_empty()
     expect send("eve", eve.data_to(service, "query")).is_empty() and receive("service").is_empty()
     peer_sends("stranger", eve, "psst")
+    expect ask("eve", edit eve, :report)
+      == :report([1, 0, 0, 0, 0, 0, 0, 0, 0, 0, 0, 1, 0, 0, 0, 3])
+    since = checkpoint()
+    wait(1m)
+    expect since.was_logged("dropped_not_invited=1 dropped_peer_forbidden=3")
 
     expect send("eve", eve.data_to(bo.address, "hello")).is_empty()
     expect receive("bo") == bo.data_from(eve.address, "hello")

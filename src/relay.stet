@@ -387,6 +387,7 @@ fn Relay.route_to_caller(
   session = @sessions[slot] else return :drop(:no_session)
   if not session.is_live(now) { return :drop(:no_session) }
   if not session.invitations.admits(peer, now) { return :drop(:not_invited) }
+  if @addresses.forbids(peer) { return :drop(:peer_forbidden) }
   if payload.size > wire.max_payload_size { return :drop(:too_large) }
   :to_caller(
     session.path,
@@ -410,6 +411,7 @@ fn Relay.route_to_peer(
   if sender != session.path { return turn_away(:wrong_address, port) }
   peer = session.peer_named(name, now) else return :drop(:unbound_channel)
   if not session.invitations.admits(peer, now) { return :drop(:not_invited) }
+  if @addresses.forbids(peer) { return :drop(:peer_forbidden) }
   if payload.size > wire.max_payload_size { return :drop(:too_large) }
   if @addresses.slot_of(peer) is some(neighbor) {
     return :to_neighbor(slot, neighbor, copy payload)

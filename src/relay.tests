@@ -167,6 +167,35 @@ test "only an invited host and port gets through, in either direction" {
   expect bench.send(ann.data_to(peer_address(2), "yo")) == :drop(:not_invited)
 }
 
+fn endpoint(text: Str) -> Endpoint { addr.parse_endpoint(text) else panic("it's an endpoint") }
+fn sender_at(source: Endpoint) -> net.Peer { net.fake_sender(source.address.bytes(), source.port) }
+
+test "a forbidden peer can be invited and bound, but its packets are dropped, whatever their size" {
+  var bench = Bench(), ann = bench.join("ann")
+  service = endpoint(each("127.0.0.2:5000", "[fd00::7]:5000", "203.0.113.1:7400"))
+  expect bench.ask(edit ann, :invite([service])) == :done
+  expect bench.ask(edit ann, :bind(0x4000, service)) == :done
+
+  payload = "x".repeat(each(0, 65_487))
+  expect bench.peer_sends(sender_at(service), ann, payload) == :drop(:peer_forbidden)
+  expect bench.send(ann.data_to(service, payload)) == :drop(:peer_forbidden)
+  expect bench.send(ann.on_channel(0x4000, payload)) == :drop(:peer_forbidden)
+}
+
+test "a forbidden peer's packet keeps any earlier reason to drop it" {
+  var bench = Bench(), ann = bench.join("ann")
+  (service, own) = (endpoint("127.0.0.3:5000"), endpoint("0.0.0.0:20001"))
+  expect bench.peer_sends(sender_at(service), ann) == :drop(:not_invited)
+  expect bench.send(ann.data_to(service, "x")) == :drop(:not_invited)
+
+  expect bench.ask(edit ann, :invite([service, own])) == :done
+  expect bench.peer_sends(sender_at(own), ann) == :drop(:not_invited)
+  expect bench.send(ann.data_to(service, "x"), cellular()) is :turn_away(:wrong_address, _)
+
+  expect bench.ask(edit ann, :release) == :done
+  expect bench.peer_sends(sender_at(service), ann) == :drop(:no_session)
+}
+
 test "an IPv6 peer can be invited" {
   var bench = Bench(), ann = bench.join("ann")
   address = addr.parse_endpoint("[2001:db8::7]:9") else panic("it's an endpoint")
@@ -527,7 +556,7 @@ test "a packet from [::]:0 is dropped and counted, and the call goes on" {
   var bench = Bench(), ann = bench.join_with_peer("ann")
   expect bench.peer_sends(net.fake_sender([0; 16], 0), ann) == :drop(:not_invited)
   expect bench.path_of(ann) == home()
-  expect bench.ask(edit ann, :report) == :report([1, 0, 0, 1, 2, 0, 0, 0, 0, 0, 0, 1, 0, 0, 0])
+  expect bench.ask(edit ann, :report) == :report([1, 0, 0, 1, 2, 0, 0, 0, 0, 0, 0, 1, 0, 0, 0, 0])
 }
 
 test "a device may share the relay's host, on any other port" {
@@ -570,7 +599,7 @@ test "a session's report has its own traffic, and a count for each reason" {
 
   for _ in 0..8 { _ = bench.peer_sends(peer(1), ann, "x".repeat(65_487)) }
 
-  expect bench.ask(edit ann, :report) == :report([1, 1, 3, 2, 10, 0, 6, 7, 0, 5, 4, 3, 1, 8, 0])
+  expect bench.ask(edit ann, :report) == :report([1, 1, 3, 2, 10, 0, 6, 7, 0, 5, 4, 3, 1, 8, 0, 0])
   expect bench.ask(edit ann, :report, cellular()) is :challenge(_)
 }
 
@@ -578,5 +607,5 @@ test "a packet that the system wouldn't send counts as dropped, and not as carri
   var bench = Bench(), ann = bench.join_with_peer("ann")
   step = bench.relay.from_peer(0, peer(1), "hello", bench.now)
   bench.relay.record(step, was_sent: false)
-  expect bench.ask(edit ann, :report) == :report([1, 0, 0, 0, 0, 0, 0, 0, 0, 0, 0, 0, 0, 0, 1])
+  expect bench.ask(edit ann, :report) == :report([1, 0, 0, 0, 0, 0, 0, 0, 0, 0, 0, 0, 0, 0, 1, 0])
 }

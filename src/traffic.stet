@@ -12,6 +12,7 @@ pub type Reason =
   | peer_not_heard
   | too_large
   | send_failed
+  | peer_forbidden
 
 const reason_count = Reason.all.size
 
