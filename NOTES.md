@@ -30,6 +30,8 @@ PROTOCOL.md has the lifetimes, quotas and sizes.
 - If `--host` is `0.0.0.0`, `::` or a name, every address that the machine has at the start counts as
   the relay's own, and it won't start if the system can't list them.
 - A NAT64 (64:ff9b::/96) or 6to4 (2002::/16) address is inner if the IPv4 address inside it is.
+- `--allow-peers` may be repeated, and the lists add up. An entry with a space, or with bits set after
+  its prefix as in `10.1.2.3/16`, is malformed.
 - An `invite` counts from when it reaches the relay, which can't tell when it was sent.
 - A request that's challenged overtakes earlier ones too, but doesn't use up its own number.
 - A session that has ended refuses `report` too, so a device asks for that before `release`.

@@ -93,7 +93,7 @@ A peer is *forbidden* if its host is one that the relay knows as its own, or is 
 | unspecified | 0.0.0.0, :: |
 
 The relay addresses that callers are given are never forbidden, and if their host is itself inner,
-no peer is. A caller's own address may be anywhere.
+no peer is. The operator can also allow some hosts. A caller's own address may be anywhere.
 
 `invite` and `bind` treat a forbidden peer like any other, but every packet from it or for it is
 dropped.

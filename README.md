@@ -27,6 +27,12 @@ The demo makes a call, moves one end of it, and has a stranger try to join in:
 | `--port` | 7400 | Where devices send their requests and data |
 | `--first-port`, `--last-port` | 20000, 20499 | The relay addresses. Each takes one open file |
 | `--public` | `--host` | The IP address that peers see. It's needed with `0.0.0.0` or `::`, or behind a NAT |
+| `--allow-peers` | | Networks or addresses where peers aren't forbidden, such as `10.1.0.0/16,fd00::7` |
+
+Callers can't reach the relay's own machine or a private network, since peers there are *forbidden*
+(PROTOCOL.md lists them). To put a media server beside the relay, list it in `--allow-peers`, which
+opens all of its UDP ports to callers. If the host that callers are given is itself loopback, private
+or the like, as in the demo, no peer is forbidden.
 
 The relay logs its totals and the reasons for its drops each minute, and when SIGTERM stops it. A
 device can ask for its own session's. It runs on one core, and on a small machine's loopback it
@@ -43,7 +49,7 @@ These hold for every datagram and every state of the relay. The numbers are thos
 
 **Who gets through (1, 2, 9)**
 - Nothing is carried to or from a peer that the relay takes to be forbidden. Which peers those are is
-  only tested, except that a relay address is never one.
+  only tested, except that neither a relay address nor a host in the parsed `--allow-peers` is one.
 - A peer's packet is passed on exactly when that peer is invited and the session is live, unless it's
   too large, has no source, forges a relay address or is from a forbidden peer. It goes whole to the
   session's confirmed address, behind the exact header for that peer and that port.
@@ -127,6 +133,8 @@ every address in use.
   number. Until then the move is carried out, and the device's next `renew` puts it right.
 - It doesn't know an address that the machine gains after the start, or another relay's. A device
   that has a key and can forge those can make packets go round in a loop.
+- A public address that isn't known as the relay's own isn't forbidden, even if it's behind the same
+  firewall. With an IP address as `--host`, that includes the machine's other public addresses.
 - If `--host` is `0.0.0.0` or `::`, Stet's runtime remembers which of the machine's addresses each of
   the latest 16,384 or more senders wrote to. After a flood from more sources than that, a caller's
   packets may leave from another address. So on a machine that has several, give one as `--host`.

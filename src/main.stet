@@ -39,6 +39,7 @@ data Options is cli.Cli {
   first_port: RelayPort = 20_000,  // the first port to give out as a relay address
   last_port: RelayPort = 20_499,  // the last one
   public: addr.Addr?,  // the IP address at which peers reach this machine, if it isn't --host
+  allow_peers: List<Text> = [],  // where peers aren't forbidden, such as 10.1.0.0/16,fd00::7
 }
 
 fn read_addresses(options: Options) -> Addresses {
@@ -63,10 +64,23 @@ fn read_addresses(options: Options) -> Addresses {
   host = (options.public else addr.parse(options.host)).map(given => given.unmapped())
   if host is some(public) and public.scope() is not :unspecified {
     count = Int(last_port) - first_port + 1
-    return Addresses { host: public, first_port, count, listening_on: hosts_of(options.host) }
+    return Addresses {
+      host: public,
+      first_port,
+      count,
+      listening_on: hosts_of(options.host),
+      allowed_peers: options.allow_peers.flat_map(parse_allowed_peers),
+    }
   }
 
   fail cli.invalid("relay", "pass --public, with the IP address at which peers reach this machine")
+}
+
+fn parse_allowed_peers(list: Str) -> List<addr.Net> {
+  list.split(',').map(entry => {
+    addr.parse_net(entry)
+      else fail cli.invalid("relay", "--allow-peers takes a list such as 10.1.0.0/16,fd00::7")
+  })
 }
 
 // The addresses that a socket on this host may have. For 0.0.0.0, :: or a name, that's any of this

@@ -271,6 +271,55 @@ test "a source is refused exactly when it's a relay port at an address that lead
   }
 }
 
+test "--allow-peers lets in the hosts that it lists, and no other forbidden one" {
+  lists = each("10.1.0.0/16,127.0.0.2", "10.1.0.0/16 ::ffff:127.0.0.2")
+  addresses = read_addresses(Options {
+    host: "127.0.0.1",
+    public: addr.parse("203.0.113.5"),
+    allow_peers: lists.words().map(list => copy list),
+  })
+
+  (now, home) = (Clock.monotonic(), net.fake_sender([10, 9, 9, 9], 6000))
+  var relay = Relay(addresses, secret, "a seed", now)
+  :challenge(cookie) = allocate(edit relay, home, no_cookie) else panic("no challenge")
+  var eve = Caller("eve", 1, allocate(edit relay, home, cookie))
+
+  carried = "127.0.0.2 10.1.255.255 172.32.0.1 100.128.0.1 198.51.100.7".words().list()
+  forbidden = """
+    127.0.0.3 10.2.0.0 172.31.255.255 192.168.1.1 100.64.0.1 169.254.169.254 203.0.113.5
+    ::1 fd00::7 fe80::1
+    """
+  for host in carried + forbidden.words().list() {
+    peer = Endpoint { address: addr.parse(host) else panic("it's an address"), port: 5000 }
+    sender = net.fake_sender(peer.address.bytes(), 5000)
+    _ = relay.from_caller(home, eve.request(:invite([peer])), now)
+    inward = relay.from_peer(0, sender, "hi", now).action
+    outward = relay.from_caller(home, eve.data_to(peer, "yo"), now).action
+    if carried.has(host) {
+      expect inward == :to_caller(home, eve.data_from(peer, "hi"))
+      expect outward == :to_peer(0, sender, ['y', 'o'])
+    } else {
+      expect inward == :drop(:peer_forbidden) and outward == :drop(:peer_forbidden)
+    }
+  }
+}
+
+fn allocate(edit relay: Relay, sender: net.Peer, cookie: [u8]) -> Answer {
+  request = allocate_request("eve", 1, cookie)
+  :answer(reply) =
+    relay.from_caller(sender, request, Clock.monotonic()).action else panic("no reply")
+  read_reply(device_key("eve"), request, reply)
+}
+
+test "a malformed or empty entry in --allow-peers stops the start" {
+  with_machine(() => {
+    list = each("10.0.0.0/33", "media", "10.0.0.1,", "", "10.0.0.1,,10.0.0.2", "10.1.2.3/16")
+    public = each("--public 203.0.113.5", "")
+    ended = scenarios.run_command("--host 127.0.0.1 --allow-peers={list} {public}")
+    expect ended.exit_code == 2 and ended.stderr.contains("--allow-peers")
+  })
+}
+
 fn interface(address: Str) -> sockets.InterfaceAddress {
   parsed = addr.parse(address) else panic("it's an address")
   sockets.InterfaceAddress { device: 1, name: "eth0", address: parsed, prefix_bits: 24 }

@@ -47,9 +47,9 @@ def join(name):
     return Device(RELAY, name, device_key(SECRET, name))
 
 
-def open_peer():
+def open_peer(host="127.0.0.1"):
     peer = socket.socket(socket.AF_INET, socket.SOCK_DGRAM)
-    peer.bind(("127.0.0.1", 0))
+    peer.bind((host, 0))
     peer.settimeout(5)
     return peer
 
@@ -89,6 +89,32 @@ def check_named_host():
     with running_relay(1, host="--host localhost --public 203.0.113.1") as log:
         pass
     assert "sessions=0" in log[-1], log
+
+
+def check_forbidden_peers():
+    with running_relay(2, host="--host 127.0.0.1 --public 203.0.113.5 --allow-peers 127.0.0.4") as log:
+        eve = join("eve")
+        service, stranger, media = (open_peer(f"127.0.0.{n}") for n in (2, 3, 4))
+        eve.invite(service.getsockname(), media.getsockname())
+        eve.send(service.getsockname(), b"query")
+        for peer in service, stranger, media:
+            peer.sendto(b"hello", ("127.0.0.1", eve.address[1]))
+        assert eve.receive() == (media.getsockname(), b"hello")
+        for peer in service, media:
+            eve.send(peer.getsockname(), b"query")
+        assert media.recv(100) == b"query"
+        report = eve.report()
+        names = "packets_to_peers", "not_invited", "peer_not_heard", "peer_forbidden"
+        assert [report[name] for name in names] == [1, 1, 0, 3], report
+    assert log[-1].endswith("dropped_peer_forbidden=3"), log
+
+    with running_relay(1):  # Its own host is inner, so it forbids nobody.
+        eve, service = join("eve"), open_peer("127.0.0.2")
+        eve.invite(service.getsockname())
+        service.sendto(b"hello", eve.address)
+        assert eve.receive() == (service.getsockname(), b"hello")
+        eve.send(service.getsockname(), b"query")
+        assert service.recv(100) == b"query"
 
 
 def check_sizes():
@@ -133,5 +159,6 @@ def check_full_house():
 check_options()
 check_demo()
 check_named_host()
+check_forbidden_peers()
 check_sizes()
 check_full_house()
