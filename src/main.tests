@@ -429,3 +429,64 @@ test "a shutdown is prompt" {
     expect since.exit_codes() == [0] and checkpoint().at - since.at < 1000
   })
 }
+
+// After `fill_next`, the next socket to send finds its buffer full, for that long.
+shared port Buffers = BufferState { fill_next, time_until_room, note_sent, delays }
+
+type BufferState {
+  full_for: Duration? = none,
+  full: (net.SocketId, MonotonicTime)? = none,
+  sent_after: List<Duration> = [],
+}
+
+fn BufferState.fill_next(edit self, time: Duration) { @full_for = time }
+
+fn BufferState.time_until_room(edit self, socket: net.SocketId, now: MonotonicTime) -> Duration {
+  time = @full_for else return 0s
+  (full, since) = @full else (socket, now)
+  @full = (full, since)
+  if socket == full { since + time - now } else { 0s }
+}
+
+fn BufferState.note_sent(edit self, now: MonotonicTime) {
+  if @full is some((_, since)) { @sent_after.push(now - since) }
+}
+
+// When each datagram was sent, counting from when the buffer was found to be full.
+fn BufferState.delays(self) -> List<Duration> { @sent_after }
+
+type SlowUdp {}
+
+SlowUdp is Udp {
+  forward listen, connect, connect_public, write, write_all, send, send_public
+  forward receive, receive_now, reply_all, close
+
+  fn reply(self, socket: net.Socket, to: net.Peer, bytes: [u8]) -> Udp.reply {
+    time = Buffers.time_until_room(socket.id(), Clock.monotonic())
+    if time > 0s and tasks.sleep(time) is not :woke { return :canceled }
+    Buffers.note_sent(Clock.monotonic())
+    Udp.reply(socket, to, bytes)
+  }
+}
+
+test "a relay address that can't send holds another caller up for 5 ms at most"
+    with Buffers = BufferState {}, Udp = SlowUdp {} {
+  with_server(() => {
+    var ann = join("ann"), bo = join("bo")
+    friend = open_peer("friend", 7001)
+    expect ask("ann", edit ann, :invite([friend])) == :done
+    peer_sends("friend", ann, "hi")
+    expect receive("ann") == ann.data_from(friend, "hi")
+
+    Buffers.fill_next(1s)
+    _ = write_bytes("ann", ann.data_to(friend, "late"), 1ms)
+    expect ask("bo", edit bo, :renew) == :done
+    expect Buffers.delays() == [5ms]
+    expect ask("ann", edit ann, :report)
+      == :report([1, 0, 0, 1, 2, 0, 0, 0, 0, 0, 0, 0, 0, 0, 1, 0])
+
+    wait(1s)
+    expect send("ann", ann.data_to(friend, "next")).is_empty()
+    expect receive("friend") == "next"
+  })
+}
