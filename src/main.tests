@@ -490,3 +490,34 @@ test "a relay address that can't send holds another caller up for 5 ms at most"
     expect receive("friend") == "next"
   })
 }
+
+type Outgoing = reply | lost_notice | to_peer | from_peer | from_neighbor
+
+test "a datagram of any kind is sent once if there's room within 5 ms, and otherwise never"
+    with Buffers = BufferState {}, Udp = SlowUdp {} {
+  (kind, full_for) = (each(Outgoing.all), each(0ms, 4ms, 6ms))
+  with_server(() => {
+    var ann = join("ann"), bo = join("bo")
+    friend = open_peer("friend", 7001)
+    expect ask("ann", edit ann, :invite([friend, bo.address])) == :done
+    expect ask("bo", edit bo, :invite([ann.address])) == :done
+    peer_sends("friend", ann, "hi")
+
+    since = checkpoint()
+    Buffers.fill_next(full_for)
+    match kind {
+      :reply => _ = send("bo", bo.request(:renew))
+      :lost_notice => _ = send("cellular", ann.data_to(friend, "x"))
+      :to_peer => _ = send("ann", ann.data_to(friend, "x"))
+      :from_peer => peer_sends("friend", ann, "x")
+      :from_neighbor => _ = send("bo", bo.data_to(ann.address, "x"))
+    }
+
+    wait(1m)
+    is_late = full_for > 5ms
+    expect Buffers.delays() == if is_late { [] } else { [full_for] }
+
+    // A notice's datagram already has a reason of its own.
+    expect since.was_logged("dropped_send_failed=1") == (is_late and kind is not :lost_notice)
+  })
+}
