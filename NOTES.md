@@ -1,9 +1,7 @@
 # Notes
 
 ## Open questions about the spec
-- **Should a send ever wait?** If a socket's send buffer is full, the relay waits for up to 10
-  seconds, and at the main port every caller's requests and data wait behind it. Giving up sooner
-  would keep the others talking, but would drop packets in a burst that would have got through.
+None.
 
 ## Rules that must always hold
 1. I never get a packet from a peer that I haven't invited, or whose invitation has expired.

@@ -144,7 +144,7 @@ from peers. Then comes a count of drops for each of these reasons, which the rel
 | not_invited | is from or for a peer that isn't invited |
 | peer_not_heard | is for a peer that hasn't sent anything yet |
 | too_large | has a payload of over 65,486 bytes |
-| send_failed | was to be passed on or answered, but the system wouldn't send it |
+| send_failed | was to be passed on or answered, but the system refused it, or hadn't taken it after 5 milliseconds |
 | peer_forbidden | is from or for an invited peer that's forbidden. This wins over too_large and peer_not_heard |
 
 A packet between two callers of one relay counts twice: as sent by one, and as passed on or dropped

@@ -36,7 +36,7 @@ or the like, as in the demo, no peer is forbidden.
 
 The relay logs its totals and the reasons for its drops each minute, and when SIGTERM stops it. A
 device can ask for its own session's. It runs on one core, and on a small machine's loopback it
-forwarded over 200,000 voice-sized packets a second in 4 MB of memory. Anybody can raise that
+forwarded about 200,000 voice-sized packets a second in 4 MB of memory. Anybody can raise that
 by 64 KB for each relay address, by sending it a datagram of that size.
 
 **Restart on another range of ports.** Addresses don't rest across a restart. A peer, such as a media
@@ -111,6 +111,7 @@ nor can a datagram's bytes or its source.
   limit of 32 addresses for a device.
 - `invite` and `bind` at the edge of their quotas, and which code a refusal has.
 - Which reason a drop is given, the order of a report's counts, and the log's text.
+- That a send is given up after 5 milliseconds.
 - That the secret isn't printed or logged.
 - Which sources count as the relay's own, beyond the addresses that callers are given. With `--host`
   as `0.0.0.0` or `::`, that's tested only on a simulated machine.
@@ -138,6 +139,10 @@ every address in use.
 - If `--host` is `0.0.0.0` or `::`, Stet's runtime remembers which of the machine's addresses each of
   the latest 16,384 or more senders wrote to. After a flood from more sources than that, a caller's
   packets may leave from another address. So on a machine that has several, give one as `--host`.
+- A datagram that the system hasn't taken after 5 milliseconds is dropped as `send_failed`. Other
+  callers can wait that long behind each one, so 200 a second for a socket that stays full would
+  still stall the main port. On an overloaded machine, a packet can also be dropped because the
+  relay was paused just as it went to send, which happened to 2 of 1.2 million in a trial.
 - Someone who can both read and outrun a device's packets can put themselves on its path.
 - Sessions are kept in memory, so a restart ends them. There's no limit on a session's bandwidth.
 - Datagrams that the system discards before the relay reads them, as in a flood, aren't counted.

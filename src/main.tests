@@ -1,6 +1,7 @@
 // These tests run the real main on a simulated network and clock.
 import addr { Endpoint }
 import fake_net { Network }
+import sim
 import tasks
 import server/scenarios {
   checkpoint, kill, send_sigterm, start, udp_connect_to, udp_listen_at, wait, write_bytes,
@@ -12,6 +13,9 @@ import ./device {
 with scenarios
 
 const main_port: net.Port = 8090
+
+// By default, a simulation holds a send up for so long that the relay has to drop it.
+const max_simulated_delay = 2ms
 
 fn start_relay(options: Str = "--host 127.0.0.1") {
   start("{options} --port 8090 --last-port 20003".words().map(word => copy word))
@@ -89,6 +93,7 @@ test "callers that share a peer each talk to it through their own address, all a
     })
 
     for i, caller in callers { peer_sends("friend", caller, "for {names[i]}") }
+    sim.set_max_delay(max_simulated_delay)
     simulate(only: [], () => tasks.each_index(3, i => {
       (name, caller) = (names[i], callers[i])
       expect receive(name) == caller.data_from(friend, "for {name}")
@@ -176,6 +181,7 @@ test "the running relay ends an invitation on time, for a plain peer and for a n
 
 test "callers that ask at the same time get different addresses" {
   with_server(() => {
+    sim.set_max_delay(max_simulated_delay)
     ports = simulate(only: [], () => tasks.map_index(4, i => join("device-{i}").address.port))
     expect ports.sorted() == [20_000, 20_001, 20_002, 20_003]
   })
@@ -479,8 +485,14 @@ test "a relay address that can't send holds another caller up for 5 ms at most"
     expect receive("ann") == ann.data_from(friend, "hi")
 
     Buffers.fill_next(1s)
-    _ = write_bytes("ann", ann.data_to(friend, "late"), 1ms)
-    expect ask("bo", edit bo, :renew) == :done
+    renewal = bo.request(:renew)
+    _ = tasks.all(
+      () => send("ann", ann.data_to(friend, "late")),
+      () => {
+        _ = tasks.sleep(1ms)
+        expect exchange("bo", bo.key, renewal) == :done
+      },
+    )
     expect Buffers.delays() == [5ms]
     expect ask("ann", edit ann, :report)
       == :report([1, 0, 0, 1, 2, 0, 0, 0, 0, 0, 0, 0, 0, 0, 1, 0])

@@ -6,6 +6,9 @@ import ./addresses { Addresses }
 import ./relay { Action, Relay, Step }
 import ./wire
 
+// Other callers' packets wait behind a send, and late audio is useless.
+const max_send_wait = 5ms
+
 pub shared port Hub = Relay { from_caller, from_peer, from_neighbor, record, report }
 
 pub type Sockets { main: net.Socket, by_slot: List<net.Socket> }
@@ -65,7 +68,7 @@ fn Sockets.perform(self, sender: net.Peer, step: Step) {
   }
 }
 
-// Returns false if the system refused the action's datagram.
+// Returns false if the system refused the action's datagram, or didn't take it in time.
 fn Sockets.send(self, sender: net.Peer, action: Action) -> Bool {
   // What the rules decided is sent, and nothing else is.
   claim Udp.reply.calls.size == if action is :drop(_) | :to_neighbor(_, _, _) { 0 } else { 1 }
@@ -89,13 +92,18 @@ fn Sockets.send(self, sender: net.Peer, action: Action) -> Bool {
 
   match action {
     :drop(_) | :to_neighbor(_, _, _) => true
-    :answer(reply) | :turn_away(_, reply) => Udp.reply(@main, sender, reply) is :sent
+    :answer(reply) | :turn_away(_, reply) => send_promptly(@main, sender, reply)
     :to_peer(slot, peer, payload) => {
       socket = @by_slot.get(slot) else panic("every slot has a socket")
-      Udp.reply(socket, peer, payload) is :sent
+      send_promptly(socket, peer, payload)
     }
-    :to_caller(path, frame) => Udp.reply(@main, path, frame) is :sent
+    :to_caller(path, frame) => send_promptly(@main, path, frame)
   }
+}
+
+// A send that timed out isn't tried again, since it may have gone, and a reply mustn't go twice.
+fn send_promptly(socket: net.Socket, to: net.Peer, bytes: [u8]) -> Bool {
+  tasks.limit_waits(max_send_wait, () => Udp.reply(socket, to, bytes)) is :sent
 }
 
 fn receive_each(socket: net.Socket, handle: fn(net.Peer, [u8])) {
