@@ -40,7 +40,7 @@ forwarded about 200,000 voice-sized packets a second in 4 MB of memory. Anybody 
 by 64 KB for each relay address, by sending it a datagram of that size.
 
 **Restart on another range of ports.** Addresses don't rest across a restart. A peer, such as a media
-server, may still be sending to a caller's old address, and if its next holder invites that peer, he
+server, may still be sending to a caller's old address, and if its next holder invites that peer, it
 gets those packets. So alternate between two ranges with `--first-port` and `--last-port`, and leave
 each unused for at least 5 minutes.
 
@@ -48,8 +48,9 @@ each unused for at least 5 minutes.
 These hold for every datagram and every state of the relay. The numbers are those of NOTES.md's rules.
 
 **Who gets through (1, 2, 9)**
-- Nothing is carried to or from a peer that the relay takes to be forbidden. Which peers those are is
-  only tested, except that neither a relay address nor a host in the parsed `--allow-peers` is one.
+- Nothing is carried to or from a forbidden peer. Unless the host that callers are given is inner,
+  that covers all of PROTOCOL.md's inner hosts and that host's other ports, apart from the hosts that
+  are allowed. A relay address or an allowed host is never forbidden.
 - A peer's packet is passed on exactly when that peer is invited and the session is live, unless it's
   too large, has no source, forges a relay address or is from a forbidden peer. It goes whole to the
   session's confirmed address, behind the exact header for that peer and that port.
@@ -111,6 +112,8 @@ nor can a datagram's bytes or its source.
   limit of 32 addresses for a device.
 - `invite` and `bind` at the edge of their quotas, and which code a refusal has.
 - Which reason a drop is given, the order of a report's counts, and the log's text.
+- How `--allow-peers` is read, that the relay's other hosts are forbidden, and that no peer is
+  forbidden beyond PROTOCOL.md's rule.
 - That a send is given up after 5 milliseconds.
 - That the secret isn't printed or logged.
 - Which sources count as the relay's own, beyond the addresses that callers are given. With `--host`

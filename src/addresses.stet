@@ -46,6 +46,13 @@ pub fn Addresses.leads_back(self, endpoint: Endpoint) -> Bool {
 // Returns whether this peer is on the relay's own machine or network, where callers have no
 // business.
 pub fn Addresses.forbids(self, peer: Endpoint) -> Bool {
+  // On a public relay, only the operator can open an inner host, or another port of its own.
+  claim if not is_inner(@host) and not @allowed_peers.any(hosts => hosts.contains(peer.address)) {
+    if is_inner(peer.address) or (peer.address == @host and @slot_of_port(peer.port) is none) {
+      result
+    }
+  }
+
   // Callers can always reach each other, and the hosts that the operator has allowed.
   claim if @slot_of(peer) is not none { not result }
   claim if @allowed_peers.any(hosts => hosts.contains(peer.address)) { not result }
@@ -63,6 +70,15 @@ fn Addresses.is_own_host(self, host: Addr) -> Bool {
 }
 
 fn is_inner(host: Addr) -> Bool {
+  // These are PROTOCOL.md's ranges.
+  claim result == match host.destination() {
+    :v4(number) => number is 0 | 0x0a00_0000..=0x0aff_ffff | 0x6440_0000..=0x647f_ffff
+      | 0x7f00_0000..=0x7fff_ffff | 0xa9fe_0000..=0xa9fe_ffff | 0xac10_0000..=0xac1f_ffff
+      | 0xc0a8_0000..=0xc0a8_ffff | 0xe000_0000..=0xefff_ffff
+    :v6(high, low) => (high == 0 and low <= 1)
+      or (high >> 48) is 0xfc00..=0xfdff | 0xfe80..=0xfebf | 0xff00..=0xffff
+  }
+
   match host.scope() {
     :loopback | :private | :link_local | :multicast | :unspecified => true
     :special => shared_hosts.contains(host.destination())
