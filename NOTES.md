@@ -1,7 +1,9 @@
 # Notes
 
 ## Open questions about the spec
-None.
+- Does a packet between two callers cost its sender if the receiver turns it down, say as `not_invited`?
+  For now it does, since the sender is charged first, and its report counts the packet as sent. Otherwise
+  rule 10 wouldn't hold for those counts. So if the sender is short, the reason is `over_limit`.
 
 ## Rules that must always hold
 1. I never get a packet from a peer that I haven't invited, or whose invitation has expired.
@@ -15,10 +17,14 @@ None.
 7. Every packet that the relay reads is reported, either as carried or as dropped with a reason.
 8. An invitation never admits a caller who was given that relay address after I last sent it.
 9. Nothing is ever carried to or from a forbidden peer.
+10. While a device's rate stays the same, what's carried for it in either direction, in any T seconds,
+    never costs more than T + 1 seconds' worth.
+11. A blocked device has no live session, and nothing is carried for it.
+12. Each count, added over all the usage lines so far, equals that count in the totals.
 
 ## Other rules
-PROTOCOL.md has the lifetimes, quotas and sizes.
-- A device's key doesn't expire, and the only way to revoke one is to change the secret.
+PROTOCOL.md has the lifetimes, quotas and sizes, and README.md has the limits file and the usage lines.
+- A device's key doesn't expire. To shut a device out, block it or change the secret.
 - A peer has to speak first, so two devices on two different relays can't reach each other.
 - Every relay address is opened at the start, so the relay won't start if one of its ports is taken.
 - A new session gets the lowest port that's free and has rested.
@@ -34,3 +40,9 @@ PROTOCOL.md has the lifetimes, quotas and sizes.
 - A request that's challenged overtakes earlier ones too, but doesn't use up its own number.
 - A session that has ended refuses `report` too, so a device asks for that before `release`.
 - The log's totals count from the start, and leave out any reason that has had no drops.
+- A line of the limits file may end with CR LF, and spaces and tabs around it are ignored, even before
+  a `#`. A comment can't follow a limit. A rate is digits alone, and may have leading zeros.
+- A device has its allowances from when it has a rate, even if it has never had a session. So one that
+  arrives just after its rate was raised starts with the old rate's worth.
+- A peer has spoken once its packet is charged, even if the send then fails.
+- A device whose packets were all lost to `send_failed` gets no usage line.
