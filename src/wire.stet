@@ -14,7 +14,7 @@ pub const max_payload_size = 65_507 - 21
 // A request is padded to this size, so that there's room to answer it at an unconfirmed address.
 const min_request_size = 64
 
-const max_name_size = 64
+pub const max_name_size = 64
 
 pub type Cookie = [u8; 24]
 pub type Salt = [u8; 16]
