@@ -13,6 +13,8 @@ pub type Limit = unlimited | blocked | rate(Rate)
 
 pub data Limits { by_device: Map<List<u8>, Limit> = Map(), others: Limit = :unlimited }
 
+pub fn Limits.of_device(self, device: [u8]) -> Limit { @by_device.get(device) else @others }
+
 pub table Flaw  | description: LogLine {
   not_two_words | "has to be a name and then a limit"
   bad_name      | "has a name that's too long, or isn't escaped properly"
