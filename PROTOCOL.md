@@ -98,6 +98,16 @@ no peer is. The operator can also allow some hosts. A caller's own address may b
 `invite` and `bind` treat a forbidden peer like any other, but every packet from it or for it is
 dropped.
 
+## Limits
+The operator may give a device a rate, in bytes a second. It then has two allowances, which all its
+sessions share: one for what it sends to peers, and one for what it gets from them. Each starts full,
+holds one second's worth at most, and refills steadily.
+
+A packet costs its payload plus 40 bytes. If the allowance covers that, it's charged and sent at once,
+and a failed send isn't refunded. Otherwise it's dropped and costs nothing, and its peer hasn't spoken
+by it. A packet between two callers is charged to its sender, and then to its receiver. Requests and
+replies are never limited or charged.
+
 ## Channels
 `bind` gives an invited peer a number from 0x4000 to 0x7fff, for 10 minutes from the latest `bind`.
 That peer's packets then arrive with a shorter header, and the device may send with it too.
@@ -146,6 +156,7 @@ from peers. Then comes a count of drops for each of these reasons, which the rel
 | too_large | has a payload of over 65,486 bytes |
 | send_failed | was to be passed on or answered, but the system refused it, or hadn't taken it after 5 milliseconds |
 | peer_forbidden | is from or for an invited peer that's forbidden. This wins over too_large and peer_not_heard |
+| over_limit | costs more than is left of the device's allowance, and has no other reason to be dropped |
 
 A packet between two callers of one relay counts twice: as sent by one, and as passed on or dropped
 for the other.

@@ -17,7 +17,7 @@ ALLOCATE, RENEW, RELEASE, INVITE, BIND, MOVE, REPORT = range(0x10, 0x17)
 CHALLENGE, ALLOCATED, DONE, REFUSED, COUNTS = range(0x90, 0x95)
 COUNT_NAMES = """requests packets_to_peers bytes_to_peers packets_from_peers bytes_from_peers
     malformed bad_signature stale_request no_session wrong_address unbound_channel not_invited
-    peer_not_heard too_large send_failed peer_forbidden""".split()
+    peer_not_heard too_large send_failed peer_forbidden over_limit""".split()
 
 
 class Refused(Exception):

@@ -154,8 +154,9 @@ test "a packet between two callers is in each one's report, as sent and as recei
     expect receive("bo") == bo.data_from(ann.address, "hi")
 
     expect ask("ann", edit ann, :report)
-      == :report([1, 2, 7, 0, 0, 0, 0, 0, 0, 0, 0, 0, 0, 0, 0, 0])
-    expect ask("bo", edit bo, :report) == :report([1, 0, 0, 1, 2, 0, 0, 0, 0, 0, 0, 1, 0, 0, 0, 0])
+      == :report([1, 2, 7, 0, 0, 0, 0, 0, 0, 0, 0, 0, 0, 0, 0, 0, 0])
+    expect ask("bo", edit bo, :report)
+      == :report([1, 0, 0, 1, 2, 0, 0, 0, 0, 0, 0, 1, 0, 0, 0, 0, 0])
   })
 }
 
@@ -223,7 +224,7 @@ test "a caller of a public relay can't reach a service on the relay's machine" {
     expect send("eve", eve.data_to(service, "query")).is_empty() and receive("service").is_empty()
     peer_sends("stranger", eve, "psst")
     expect ask("eve", edit eve, :report)
-      == :report([1, 0, 0, 0, 0, 0, 0, 0, 0, 0, 0, 1, 0, 0, 0, 3])
+      == :report([1, 0, 0, 0, 0, 0, 0, 0, 0, 0, 0, 1, 0, 0, 0, 3, 0])
     since = checkpoint()
     wait(1m)
     expect since.was_logged("dropped_not_invited=1 dropped_peer_forbidden=3")
@@ -495,7 +496,7 @@ test "a relay address that can't send holds another caller up for 5 ms at most"
     )
     expect Buffers.delays() == [5ms]
     expect ask("ann", edit ann, :report)
-      == :report([1, 0, 0, 1, 2, 0, 0, 0, 0, 0, 0, 0, 0, 0, 1, 0])
+      == :report([1, 0, 0, 1, 2, 0, 0, 0, 0, 0, 0, 0, 0, 0, 1, 0, 0])
 
     wait(1s)
     expect send("ann", ann.data_to(friend, "next")).is_empty()

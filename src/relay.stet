@@ -4,7 +4,9 @@ part relay_terms
 import addr { Endpoint }
 import net
 import ./addresses { Addresses }
+import ./budgets { Budgets }
 import ./cookies { Cookies, clock_went_back, salt_from }
+import ./limits { Limits }
 import ./session { Origin, Session, answers_challenge }
 import ./signing { SigningKey }
 import ./traffic { Fate, Reason, Traffic }
@@ -18,6 +20,7 @@ pub type Relay {
   cookies: Cookies,
   addresses: Addresses,
   sessions: List<Session?>,  // by slot; one that has ended stays until its slot is needed
+  budgets: Budgets = Budgets(),
   totals: Traffic = Traffic {},
 } where sessions.size == addresses.count
   // No caller's packets are ever sent back into a relay address.
@@ -293,7 +296,7 @@ pub fn Relay.from_peer(
 
 // Handles a packet that another of this relay's callers sent, as if it had come over the network.
 pub fn Relay.from_neighbor(
-  self,
+  edit self,
   slot: Size,
   neighbor: Size,
   payload: [u8],
@@ -333,6 +336,10 @@ pub fn Relay.record(edit self, step: Step, was_sent: Bool) {
   slot = step.slot else return
   if slot >= @addresses.count { unknown_slot() }
   if edit @sessions[slot] is some(session) { session.record(fate) }
+}
+
+pub fn Relay.set_limits(edit self, limits: Limits, now: MonotonicTime) {
+  @budgets.set_limits(limits, now)
 }
 
 // Packets between relay addresses never use the network, so such a sender is forged. Answering it
@@ -376,7 +383,7 @@ pub fn Relay.report(self, now: MonotonicTime) -> Report {
 }
 
 fn Relay.route_to_caller(
-  self,
+  edit self,
   slot: Size,
   peer: Endpoint,
   payload: [u8],
@@ -389,6 +396,10 @@ fn Relay.route_to_caller(
   if not session.invitations.admits(peer, now) { return :drop(:not_invited) }
   if @addresses.forbids(peer) { return :drop(:peer_forbidden) }
   if payload.size > wire.max_payload_size { return :drop(:too_large) }
+  if not @budgets.charge(session.origin.device, :from_peers, payload.size, now) {
+    return :drop(:over_limit)
+  }
+
   :to_caller(
     session.path,
     wire.data_frame(@addresses.at(slot).port, session.name_of(peer, now), payload),
@@ -396,7 +407,7 @@ fn Relay.route_to_caller(
 }
 
 fn Relay.route_to_peer(
-  self,
+  edit self,
   slot: Size,
   sender: net.Peer,
   name: PeerName,
@@ -413,12 +424,19 @@ fn Relay.route_to_peer(
   if not session.invitations.admits(peer, now) { return :drop(:not_invited) }
   if @addresses.forbids(peer) { return :drop(:peer_forbidden) }
   if payload.size > wire.max_payload_size { return :drop(:too_large) }
-  if @addresses.slot_of(peer) is some(neighbor) {
-    return :to_neighbor(slot, neighbor, copy payload)
+  action: Action = if @addresses.slot_of(peer) is some(neighbor) {
+    :to_neighbor(slot, neighbor, copy payload)
+  } else {
+    route = session.invitations.route_to(peer) else return :drop(:peer_not_heard)
+    :to_peer(slot, route, copy payload)
   }
 
-  route = session.invitations.route_to(peer) else return :drop(:peer_not_heard)
-  :to_peer(slot, route, copy payload)
+  // This comes last, so that a packet that's dropped for another reason costs nothing.
+  if not @budgets.charge(session.origin.device, :to_peers, payload.size, now) {
+    return :drop(:over_limit)
+  }
+
+  action
 }
 
 fn turn_away(reason: Reason, port: u16) -> Action { :turn_away(reason, wire.lost_notice(port)) }

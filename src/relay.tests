@@ -556,7 +556,8 @@ test "a packet from [::]:0 is dropped and counted, and the call goes on" {
   var bench = Bench(), ann = bench.join_with_peer("ann")
   expect bench.peer_sends(net.fake_sender([0; 16], 0), ann) == :drop(:not_invited)
   expect bench.path_of(ann) == home()
-  expect bench.ask(edit ann, :report) == :report([1, 0, 0, 1, 2, 0, 0, 0, 0, 0, 0, 1, 0, 0, 0, 0])
+  expect bench.ask(edit ann, :report)
+    == :report([1, 0, 0, 1, 2, 0, 0, 0, 0, 0, 0, 1, 0, 0, 0, 0, 0])
 }
 
 test "a device may share the relay's host, on any other port" {
@@ -599,7 +600,8 @@ test "a session's report has its own traffic, and a count for each reason" {
 
   for _ in 0..8 { _ = bench.peer_sends(peer(1), ann, "x".repeat(65_487)) }
 
-  expect bench.ask(edit ann, :report) == :report([1, 1, 3, 2, 10, 0, 6, 7, 0, 5, 4, 3, 1, 8, 0, 0])
+  expect bench.ask(edit ann, :report)
+    == :report([1, 1, 3, 2, 10, 0, 6, 7, 0, 5, 4, 3, 1, 8, 0, 0, 0])
   expect bench.ask(edit ann, :report, cellular()) is :challenge(_)
 }
 
@@ -607,5 +609,150 @@ test "a packet that the system wouldn't send counts as dropped, and not as carri
   var bench = Bench(), ann = bench.join_with_peer("ann")
   step = bench.relay.from_peer(0, peer(1), "hello", bench.now)
   bench.relay.record(step, was_sent: false)
-  expect bench.ask(edit ann, :report) == :report([1, 0, 0, 0, 0, 0, 0, 0, 0, 0, 0, 0, 0, 0, 1, 0])
+  expect bench.ask(edit ann, :report)
+    == :report([1, 0, 0, 0, 0, 0, 0, 0, 0, 0, 0, 0, 0, 0, 1, 0, 0])
+}
+
+fn Bench.limited_by(file: Str) -> Bench {
+  var bench = Bench()
+  bench.load(file)
+  bench
+}
+
+fn Bench.load(edit self, file: Str) { @relay.set_limits(limits.parse(file), @now) }
+
+const voice = "v".repeat(160)
+
+// The peer speaks by an empty packet.
+fn Bench.join_call(edit self, name: Str, nonce: u64 = 1) -> Caller {
+  var caller = Caller(name, nonce, @allocate(home(), name, nonce))
+  expect @ask(edit caller, :invite([peer_address(1)])) == :done
+  expect @peer_sends(peer(1), caller, []) is :to_caller(_, _)
+  caller
+}
+
+fn Bench.join_pair(edit self, first_name: Str, second_name: Str) -> (Caller, Caller) {
+  var first = @join(first_name), second = @join(second_name)
+  expect @ask(edit first, :invite([second.address])) == :done
+  expect @ask(edit second, :invite([first.address])) == :done
+  (first, second)
+}
+
+// Sends the frame that many times, and returns how many arrive. The rest have to be over the limit.
+fn Bench.send_many(edit self, count: Int, frame: [u8]) -> Int {
+  var arrived = 0
+  for _ in 0..count {
+    action = @send_across(frame)
+    if action is :to_peer(_, _, _) | :to_caller(_, _) {
+      arrived += 1
+    } else {
+      expect action == :drop(:over_limit)
+    }
+  }
+
+  arrived
+}
+
+fn for_peer(caller: Caller, size: Size = 160) -> List<u8> {
+  caller.data_to(peer_address(1), "v".repeat(size))
+}
+
+test "a device is held to its rate, and one that isn't listed is unlimited" {
+  var bench = Bench.limited_by("ann 1000"), ann = bench.join_call("ann")
+  expect bench.send_many(6, for_peer(ann)) == 5
+  bench.now += 199ms
+  expect bench.send_many(1, for_peer(ann)) == 0
+  bench.now += 1ms
+  expect bench.send_many(1, for_peer(ann)) == 1
+  bench.now += 1m
+  expect [961, 960, 0].map(size => bench.send_many(1, for_peer(ann, size))) == [0, 1, 0]
+  expect bench.ask(edit ann, :report)
+    == :report([1, 7, 1920, 1, 0, 0, 0, 0, 0, 0, 0, 0, 0, 0, 0, 0, 4])
+
+  bo = bench.join_call("bo")
+  expect bench.send_many(100, for_peer(bo)) == 100
+}
+
+test "a device's sessions share its allowance, and neither a new session nor a move refills it" {
+  var bench = Bench.limited_by("* 1000")
+  var first = bench.join_call("ann"), second = bench.join_call("ann", nonce: 2)
+  expect bench.send_many(3, for_peer(first)) == 3 and bench.send_many(3, for_peer(second)) == 2
+  expect bench.ask(edit first, :release) == :done and bench.ask(edit second, :release) == :done
+
+  var third = bench.join_call("ann", nonce: 3)
+  bench.move_to(edit third, cellular())
+  expect bench.send(for_peer(third), cellular()) == :drop(:over_limit)
+  bo = bench.join_call("bo")
+  expect bench.send_many(5, for_peer(bo)) == 5
+}
+
+test "strangers can't use up an allowance, and a peer that's over it hasn't spoken" {
+  var bench = Bench.limited_by("* 1000"), ann = bench.join("ann")
+  for _ in 0..100 {
+    _ = bench.peer_sends(peer(9), ann, voice)
+    _ = bench.send(for_peer(ann), peer(9))
+    _ = bench.send(for_peer(ann))
+  }
+
+  expect bench.ask(edit ann, :report)
+    == :report([0, 0, 0, 0, 0, 0, 0, 0, 0, 100, 0, 200, 0, 0, 0, 0, 0])
+  expect bench.ask(edit ann, :invite([peer_address(1), peer_address(2)])) == :done
+  for _ in 0..5 {
+    expect bench.peer_sends(peer(1), ann, voice) is :to_caller(_, _)
+  }
+
+  expect bench.send_many(5, for_peer(ann)) == 5
+
+  expect bench.peer_sends(peer(2), ann, voice) == :drop(:over_limit)
+  for _ in 0..2 {
+    expect bench.send(ann.data_to(peer_address(2), voice)) == :drop(:peer_not_heard)
+    bench.now += 1s
+  }
+}
+
+test "a packet with another reason to be dropped keeps it and costs nothing" {
+  var bench = Bench.limited_by("* 1040"), ann = bench.join_call("ann")
+  var ended = bench.join_call("ann", nonce: 2)
+  service = endpoint("10.0.0.7:5000")
+  expect bench.ask(edit ann, :invite([service, peer_address(2)])) == :done
+  expect bench.ask(edit ended, :release) == :done
+  bench.now += 1s
+  for packets_left in reverse 0..=5 {
+    expect bench.send(ann.data_to(service, voice)) == :drop(:peer_forbidden)
+    expect bench.send(ann.data_to(peer_address(2), voice)) == :drop(:peer_not_heard)
+    expect bench.send(ann.on_channel(0x4000, voice)) == :drop(:unbound_channel)
+    expect bench.send(for_peer(ann, 65_487)) == :drop(:too_large)
+    expect bench.send(for_peer(ended)) is :turn_away(:no_session, _)
+    expect bench.peer_sends(sender_at(service), ann, voice) == :drop(:peer_forbidden)
+    expect bench.peer_sends(peer(1), ann, "x".repeat(65_487)) == :drop(:too_large)
+    expect bench.peer_sends(peer(1), ended, voice) == :drop(:no_session)
+
+    expect bench.send_many(1, for_peer(ann)) == min(packets_left, 1)
+    expect (bench.peer_sends(peer(1), ann, voice) is :to_caller(_, _)) == (packets_left > 0)
+  }
+}
+
+test "a failed send isn't refunded" {
+  var bench = Bench.limited_by("ann 1000"), ann = bench.join_call("ann")
+  step = bench.relay.from_caller(home(), for_peer(ann), bench.now)
+  bench.relay.record(step, was_sent: false)
+  expect bench.send_many(5, for_peer(ann)) == 4
+}
+
+test "bulk traffic is held to its rate, while a call beside it loses nothing" {
+  var bench = Bench.limited_by("* 20000")
+  (mallory, sink) = bench.join_pair("mallory", "sink")
+  (ann, bo) = bench.join_pair("ann", "bo")
+  var carried = 0
+  for ms in 0..=3000 {
+    carried += bench.send_many(3, mallory.data_to(sink.address, "x".repeat(1200)))
+    if ms % 20 == 0 {
+      expect bench.send_many(1, ann.data_to(bo.address, voice)) == 1
+      expect bench.send_many(1, bo.data_to(ann.address, voice)) == 1
+    }
+
+    bench.now += 1ms
+  }
+
+  expect carried == 64
 }

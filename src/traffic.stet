@@ -13,6 +13,7 @@ pub type Reason =
   | too_large
   | send_failed
   | peer_forbidden
+  | over_limit
 
 const reason_count = Reason.all.size
 

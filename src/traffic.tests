@@ -4,12 +4,12 @@ fn busy_traffic() -> Traffic {
     requests: 1,
     to_peers: Flow { packets: 2, bytes: 3 },
     from_peers: Flow { packets: 4, bytes: 5 },
-    drops: [6, 7, 8, 9, 10, 11, 12, 13, 14, 15, 16],
+    drops: [6, 7, 8, 9, 10, 11, 12, 13, 14, 15, 16, 17],
   }
 }
 
 test "a report has every count, in PROTOCOL.md's order" {
-  expect busy_traffic().counts() == List.filled_by(16, i => i + 1)
+  expect busy_traffic().counts() == List.filled_by(17, i => i + 1)
 }
 
 test "the log has every count, under its own name" {
@@ -30,5 +30,6 @@ test "the log has every count, under its own name" {
     "dropped_too_large=14",
     "dropped_send_failed=15",
     "dropped_peer_forbidden=16",
+    "dropped_over_limit=17",
   ]
 }
