@@ -49,6 +49,7 @@ signed with the same key.
 | 7 | The channel is resting |
 | 8 | The peer has another channel |
 | 9 | The session has 256 channels, counting those that are resting |
+| 10 | The device is blocked. Only `allocate` gets this, and it wins over the other codes |
 
 ## Getting an address
 Send `allocate`, signed with the device key. Its port is 0, its number is a random *nonce*, and its
@@ -107,6 +108,9 @@ A packet costs its payload plus 40 bytes. If the allowance covers that, it's cha
 and a failed send isn't refunded. Otherwise it's dropped and costs nothing, and its peer hasn't spoken
 by it. A packet between two callers is charged to its sender, and then to its receiver. Requests and
 replies are never limited or charged.
+
+The operator may also block a device. Its live sessions then end as if it had released them, and its
+`allocate` is challenged as usual and then refused. Unblocking it brings no session back.
 
 ## Channels
 `bind` gives an invited peer a number from 0x4000 to 0x7fff, for 10 minutes from the latest `bind`.

@@ -14,6 +14,8 @@ pub fn Budgets.new() -> Budgets { Budgets {} }
 
 pub fn Budgets.of_device(self, device: [u8]) -> Budget { @by_device.get(device) else @others }
 
+pub fn Budgets.blocks(self, device: [u8]) -> Bool { @of_device(device) is :blocked }
+
 // Returns false, and charges nothing, if the device's budget doesn't cover the packet.
 pub fn Budgets.charge(
   edit self,

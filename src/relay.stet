@@ -340,6 +340,9 @@ pub fn Relay.record(edit self, step: Step, was_sent: Bool) {
 
 pub fn Relay.set_limits(edit self, limits: Limits, now: MonotonicTime) {
   @budgets.set_limits(limits, now)
+  for edit entry in @sessions {
+    if edit entry is some(session) and @budgets.blocks(session.origin.device) { session.end(now) }
+  }
 }
 
 // Packets between relay addresses never use the network, so such a sender is forged. Answering it
@@ -499,6 +502,8 @@ fn Relay.allocate(
   if not @cookies.confirms(request.cookie, sender, now) {
     return :challenge(@cookies.issue(sender, now))
   }
+
+  if @budgets.blocks(request.device) { return :refused(:device_blocked) }
 
   var held = 0
   for slot, entry in @sessions {

@@ -756,3 +756,49 @@ test "bulk traffic is held to its rate, while a call beside it loses nothing" {
 
   expect carried == 64
 }
+
+test "blocking a device ends its session and nobody else's, and unblocking doesn't bring it back" {
+  var bench = Bench.limited_by("")
+  var (ann, bo) = bench.join_pair("ann", "bo")
+  expect bench.ask(edit ann, :invite([peer_address(1)])) == :done
+  expect bench.send_many(1, ann.data_to(bo.address, voice)) == 1
+
+  bench.load("bo blocked")
+  expect bench.ask(edit bo, :renew) == :refused(1)
+  expect bench.send(bo.data_to(ann.address, voice)) == :turn_away(:no_session, [0xa1, 0x4e, 0x21])
+  expect bench.send_across(ann.data_to(bo.address, voice)) == :drop(:no_session)
+  for nonce in [u64(1), 2] { expect bench.allocate(home(), "bo", nonce) == :refused(10) }
+  expect bench.path_of(ann) == home() and bench.send_many(1, for_peer(ann)) == 1
+  expect bench.join("cy").address.port == 20_002
+
+  bench.now += 1m
+  bench.load("")
+  expect bench.ask(edit bo, :renew) == :refused(1)
+  expect bench.join_call("bo", nonce: 2).address.port == 20_003
+  bench.now += 4m - 1ms
+  expect bench.allocate(home(), "di") == :refused(2)
+  bench.now += 1ms
+  expect bench.join("di").address.port == 20_001
+}
+
+test "a block ends all of a device's sessions, and its code wins over the others" {
+  var bench = Bench(count: 32)
+  for nonce in u64(0)..32 {
+    expect bench.allocate(home(), "ann", nonce) is :allocated(_, _)
+  }
+
+  bench.load("* blocked")
+  expect bench.relay.report(bench.now).live_sessions == 0
+  expect bench.allocate(home(), each("ann", "bo"), each(u64(0), 32)) == :refused(10)
+}
+
+test "a block doesn't lengthen the rest of an address whose session had already ended" {
+  var bench = Bench(count: 1)
+  _ = bench.join("ann")
+  for _ in 0..5 {
+    bench.load("ann blocked")
+    bench.now += 1m
+  }
+
+  expect bench.allocate(home(), "bo") is :allocated(_, _)
+}

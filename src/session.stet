@@ -111,6 +111,9 @@ pub fn Session.peer_named(self, name: PeerName, now: MonotonicTime) -> Endpoint?
 
 pub fn Session.record(edit self, fate: Fate) { @traffic.record(fate) }
 
+// A session that has already ended keeps its time, or its address would have to rest again.
+pub fn Session.end(edit self, now: MonotonicTime) { @expires = min(@expires, now) }
+
 pub fn Session.end_invitation(edit self, peer: Endpoint) { @invitations.end(peer) }
 
 pub fn Session.note_packet_from(edit self, sender: net.Peer) {
@@ -212,7 +215,7 @@ pub fn Session.handle(
 fn Session.obey(edit self, command: Command, now: MonotonicTime) -> Reply {
   match command {
     :renew => @expires = now + session_lifetime
-    :release => @expires = now
+    :release => @end(now)
     :invite(peers) => if not @invitations.invite(peers, now) { return :refused(:too_many_peers) }
     :bind(channel, peer) => {
       if not @invitations.admits(peer, now) { return :refused(:peer_not_invited) }

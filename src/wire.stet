@@ -55,6 +55,7 @@ pub table Refusal   | code: u8 {
   channel_resting   | 7
   peer_has_channel  | 8
   too_many_channels | 9
+  device_blocked    | 10
 }
 
 pub type Reply =

@@ -9,7 +9,8 @@ test "each refusal has the code that PROTOCOL.md gives it" {
     :channel_resting,
     :peer_has_channel,
     :too_many_channels,
+    :device_blocked,
   ]
 
-  expect listed.map(refusal => refusal.code) == [1, 2, 3, 4, 5, 6, 7, 8, 9]
+  expect listed.map(refusal => refusal.code) == [1, 2, 3, 4, 5, 6, 7, 8, 9, 10]
 }
