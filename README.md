@@ -28,6 +28,7 @@ The demo makes a call, moves one end of it, and has a stranger try to join in:
 | `--first-port`, `--last-port` | 20000, 20499 | The relay addresses. Each takes one open file |
 | `--public` | `--host` | The IP address that peers see. It's needed with `0.0.0.0` or `::`, or behind a NAT |
 | `--allow-peers` | | Networks or addresses where peers aren't forbidden, such as `10.1.0.0/16,fd00::7` |
+| `--limits` | | A file that limits or blocks devices |
 
 Callers can't reach the relay's own machine or a private network, since peers there are *forbidden*
 (PROTOCOL.md lists them). To put a media server beside the relay, list it in `--allow-peers`, which
@@ -43,6 +44,27 @@ by 64 KB for each relay address, by sending it a datagram of that size.
 server, may still be sending to a caller's old address, and if its next holder invites that peer, it
 gets those packets. So alternate between two ranges with `--first-port` and `--last-port`, and leave
 each unused for at least 5 minutes.
+
+## Limiting or blocking a device
+`--limits FILE` reads lines such as these, and ignores blank ones and those that start with `#`:
+
+    * 20000
+    studio unlimited
+    mallory blocked
+
+Each has a device's name, spaces or tabs, and then `unlimited`, `blocked` or a rate: whole bytes a
+second, from 1 to 1000000000. `*` covers every device that isn't listed, and without it those are
+unlimited. In a name, any byte may be written as `%` and two hex digits, and all but ASCII letters,
+digits and `._-@` have to be. An unreadable file, a malformed line or a name that's listed twice stops
+the start with exit code 2.
+
+A rate applies to each direction, over all of a device's sessions, and a packet costs its payload
+plus 40 bytes. PROTOCOL.md has the details.
+- **For voice, 20000 is a good rate.** A stream of 50 packets a second, of 160 bytes each, costs half
+  of that. Allow more for a device that hears several streams at once.
+- A packet that costs more than the rate never passes.
+- A limit can't stop a flood from reaching the relay, which still has to read each packet to drop it.
+  So a flood can still crowd out other callers, unless a firewall stops it.
 
 ## What's proved
 These hold for every datagram and every state of the relay. The numbers are those of NOTES.md's rules.
@@ -147,6 +169,6 @@ every address in use.
   still stall the main port. On an overloaded machine, a packet can also be dropped because the
   relay was paused just as it went to send, which happened to 2 of 1.2 million in a trial.
 - Someone who can both read and outrun a device's packets can put themselves on its path.
-- Sessions are kept in memory, so a restart ends them. There's no limit on a session's bandwidth.
+- Sessions are kept in memory, so a restart ends them. It also refills every allowance.
 - Datagrams that the system discards before the relay reads them, as in a flood, aren't counted.
 - No cryptographer has reviewed the protocol, or Stet's SHA-256.

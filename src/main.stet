@@ -12,6 +12,7 @@ import sockets
 import tasks
 import ./addresses { Addresses }
 import ./cookies
+import ./limits { Limits }
 import ./relay { Relay }
 import ./server { Hub, Sockets }
 
@@ -40,6 +41,7 @@ data Options is cli.Cli {
   last_port: RelayPort = 20_499,  // the last one
   public: addr.Addr?,  // the IP address at which peers reach this machine, if it isn't --host
   allow_peers: List<Text> = [],  // where peers aren't forbidden, such as 10.1.0.0/16,fd00::7
+  limits: cli.File? = none,  // a file that limits or blocks devices
 }
 
 fn read_addresses(options: Options) -> Addresses {
@@ -108,6 +110,12 @@ fn read_secret() -> settings.Secret {
   fail settings.invalid("RELAY_SECRET", "has to be at least {min_secret_size} random bytes")
 }
 
+fn read_limits(file: cli.File) -> Limits {
+  limits.parse(io.read(file.path())) catch problem {
+    fail settings.invalid("--limits", "{problem}")
+  }
+}
+
 fn log_traffic_regularly() {
   while tasks.sleep(report_interval) is :woke { server.log_traffic() }
 }
@@ -117,10 +125,12 @@ fn main() -> u8 {
   options = cli.read<Options>("relay")
   addresses = read_addresses(options)
   secret = read_secret()
+  first_limits = if options.limits is some(file) { read_limits(file) } else { Limits {} }
   _serving = serving.begin()
   opened = Sockets.open(options.host, options.port, addresses)
   Console.line("listening on {options.host} port {options.port}")
   with Hub = Relay(addresses, secret.expose(), Random.bytes(32), Clock.monotonic()) {
+    Hub.set_limits(first_limits, Clock.monotonic())
     was_told_to_stop = tasks.cancel_when(
       () => {
         tasks.cancel_when(() => opened.serve(), log_traffic_regularly)

@@ -5,6 +5,7 @@ import sim
 import tasks
 import server/scenarios {
   checkpoint, kill, send_sigterm, start, udp_connect_to, udp_listen_at, wait, write_bytes,
+  write_file,
 }
 import ./device {
   Answer, Ask, Caller, allocate_request, device_key, no_cookie, read_reply, secret, signed,
@@ -50,11 +51,13 @@ fn ask(socket: Str, edit caller: Caller, what: Ask) -> Answer {
 }
 
 // Gets a session for the device, from a socket of the same name.
-fn join(name: Str) -> Caller {
+fn join(name: Str) -> Caller { Caller(name, 1, ask_for_address(name)) }
+
+fn ask_for_address(name: Str) -> Answer {
   key = device_key(name)
   :challenge(cookie) =
     exchange(name, key, allocate_request(name, 1, no_cookie)) else panic("no challenge")
-  Caller(name, 1, exchange(name, key, allocate_request(name, 1, cookie)))
+  exchange(name, key, allocate_request(name, 1, cookie))
 }
 
 fn open_peer(socket: Str, port: u16) -> Endpoint {
@@ -532,5 +535,50 @@ test "a datagram of any kind is sent once if there's room within 5 ms, and other
 
     // A notice's datagram already has a reason of its own.
     expect since.was_logged("dropped_send_failed=1") == (is_late and kind is not :lost_notice)
+  })
+}
+
+fn with_limits(file: Str, scene: fn()) {
+  with_machine(() => {
+    write_file("limits", file)
+    start_relay("--host 127.0.0.1 --limits limits")
+    scene()
+  })
+}
+
+test "a missing or bad limits file stops the start" {
+  with_machine(() => {
+    command = "--host 127.0.0.1 --limits limits"
+    missing = scenarios.run_command(command)
+    expect missing.exit_code == 2 and missing.stderr.contains("--limits")
+
+    long_name = "{"n".repeat(65)} 5"
+    files: List<Text> = [
+      "ann",
+      "ann 0",
+      "ann 1000000001",
+      "ann 5 6",
+      "a%2 5",
+      "a/b 5",
+      long_name,
+      "ann 5\n%61nn 6",
+    ]
+    for file in files {
+      write_file("limits", file)
+      ended = scenarios.run_command(command)
+      expect ended.exit_code == 2 and ended.stderr.contains("--limits: line {file.lines().size} ")
+    }
+  })
+}
+
+test "`*` blocks every device that isn't listed, and %2A only the one with that name" {
+  with_limits("* blocked\nZo%c3%ab%20B unlimited", () => {
+    for name in ["ann", "*", "Zo%c3%ab%20B"] { expect ask_for_address(name) == :refused(10) }
+    expect ask_for_address("Zoë B") is :allocated(_, _)
+  })
+
+  with_limits("%2A blocked", () => {
+    expect ask_for_address("*") == :refused(10)
+    expect ask_for_address("ann") is :allocated(_, _)
   })
 }

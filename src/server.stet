@@ -9,7 +9,7 @@ import ./wire
 // Other callers' packets wait behind a send, and late audio is useless.
 const max_send_wait = 5ms
 
-pub shared port Hub = Relay { from_caller, from_peer, from_neighbor, record, report }
+pub shared port Hub = Relay { from_caller, from_peer, from_neighbor, record, report, set_limits }
 
 pub type Sockets { main: net.Socket, by_slot: List<net.Socket> }
 
