@@ -58,6 +58,11 @@ unlimited. In a name, any byte may be written as `%` and two hex digits, and all
 digits and `._-@` have to be. An unreadable file, a malformed line or a name that's listed twice stops
 the start with exit code 2.
 
+SIGHUP reads the file again. It takes effect all at once, and the log says `limits reloaded`. If a
+rate has changed, each allowance keeps what it has, cut down to the new size. A bad file changes
+nothing, and the log says why. Finish writing the file first, since an empty one lifts every limit.
+Without `--limits`, SIGHUP does nothing.
+
 A rate applies to each direction, over all of a device's sessions, and a packet costs its payload
 plus 40 bytes. PROTOCOL.md has the details.
 - **For voice, 20000 is a good rate.** A stream of 50 packets a second, of 160 bytes each, costs half

@@ -5,6 +5,7 @@ must only panic explicitly
 import addr
 import cli
 import io
+import logging
 import net
 import serving
 import settings
@@ -116,12 +117,32 @@ fn read_limits(file: cli.File) -> Limits {
   }
 }
 
+// This doesn't use settings.on_reload, which refuses a file whose last line has been taken out.
+fn reload_on_sighup(file: cli.File?) {
+  var seen = 0
+  while Reload.wait(seen) is :again(total) {
+    seen = total
+    if file is some(given) { reload_limits(given) }
+  }
+}
+
+fn reload_limits(file: cli.File) {
+  latest = read_limits(file) catch problem {
+    logging.warn("reload failed, so the old limits stay: {problem}")
+    return
+  }
+
+  Hub.set_limits(latest, Clock.monotonic())
+  logging.info("limits reloaded")
+}
+
 fn log_traffic_regularly() {
   while tasks.sleep(report_interval) is :woke { server.log_traffic() }
 }
 
 // The exit code is 0 after a shutdown, and 2 for a bad option.
 fn main() -> u8 {
+  _ = Reload.wait(-1)  // From here on, SIGHUP is counted and doesn't end the relay.
   options = cli.read<Options>("relay")
   addresses = read_addresses(options)
   secret = read_secret()
@@ -133,7 +154,12 @@ fn main() -> u8 {
     Hub.set_limits(first_limits, Clock.monotonic())
     was_told_to_stop = tasks.cancel_when(
       () => {
-        tasks.cancel_when(() => opened.serve(), log_traffic_regularly)
+        tasks.cancel_when(
+          () => opened.serve(),
+          () => {
+            _ = tasks.all(log_traffic_regularly, () => reload_on_sighup(options.limits))
+          },
+        )
         tasks.is_canceled()
       },
       () => { _ = Signal.wait_for_term() },

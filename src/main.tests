@@ -4,8 +4,8 @@ import fake_net { Network }
 import sim
 import tasks
 import server/scenarios {
-  checkpoint, kill, send_sigterm, start, udp_connect_to, udp_listen_at, wait, write_bytes,
-  write_file,
+  checkpoint, kill, reload_config, remove_file, send_sigterm, start, udp_connect_to, udp_listen_at,
+  wait, write_bytes, write_file,
 }
 import ./device {
   Answer, Ask, Caller, allocate_request, device_key, no_cookie, read_reply, secret, signed,
@@ -580,5 +580,47 @@ test "`*` blocks every device that isn't listed, and %2A only the one with that 
   with_limits("%2A blocked", () => {
     expect ask_for_address("*") == :refused(10)
     expect ask_for_address("ann") is :allocated(_, _)
+  })
+}
+
+// Writes the files and sends SIGHUP, and returns what's logged.
+fn reload(files: [(Str, [u8])]) -> List<Text> {
+  since = checkpoint()
+  reload_config(files)
+  wait(100ms)
+  since.log_lines()
+}
+
+test "SIGHUP blocks a device, and an empty file unblocks it" {
+  with_limits("", () => {
+    var ann = join("ann"), bo = join("bo")
+    expect reload([("limits", "bo blocked")]) == ["info: limits reloaded"]
+    expect ask("bo", edit bo, :renew) == :refused(1) and ask_for_address("bo") == :refused(10)
+    expect ask("ann", edit ann, :renew) == :done
+
+    expect reload([("limits", "")]) == ["info: limits reloaded"]
+    expect ask("bo", edit bo, :renew) == :refused(1) and ask_for_address("bo") == :refused(1)
+  })
+}
+
+test "a bad or missing file changes nothing, and the log says why" {
+  with_limits("cy blocked", () => {
+    var bo = join("bo")
+    expect reload([("limits", "bo blocked\nann fast")]) is [bad]
+      and bad.contains("--limits: line 2 ")
+    remove_file("limits")
+    expect reload([]) is [missing] and missing.contains("no such file")
+    expect ask("bo", edit bo, :renew) == :done and ask_for_address("cy") == :refused(10)
+
+    expect reload([("limits", "cy 1000")]) == ["info: limits reloaded"]
+    expect ask_for_address("cy") is :allocated(_, _)
+  })
+}
+
+test "without --limits, SIGHUP does nothing" {
+  with_server(() => {
+    var ann = join("ann")
+    expect reload([("limits", "ann blocked")]).is_empty()
+    expect ask("ann", edit ann, :renew) == :done
   })
 }

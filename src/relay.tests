@@ -802,3 +802,18 @@ test "a block doesn't lengthen the rest of an address whose session had already 
 
   expect bench.allocate(home(), "bo") is :allocated(_, _)
 }
+
+test "when a rate changes, the allowance keeps what it has, cut down to the new size" {
+  var bench = Bench.limited_by("ann 1000"), ann = bench.join_call("ann"), bo = bench.join("bo")
+  expect bench.send_many(3, for_peer(ann)) == 3
+  bench.load("ann 5000")
+  expect bench.send_many(3, for_peer(ann)) == 2
+  bench.now += 1s
+  bench.load("ann 600")
+  expect bench.send_many(4, for_peer(ann)) == 3
+
+  expect bench.load("bo blocked\nann fast") fails limits.BadLine { number: 2, .. }
+  expect bench.ask(edit bo, :renew) == :done
+  bench.now += 1s
+  expect bench.send_many(4, for_peer(ann)) == 3
+}
