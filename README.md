@@ -45,6 +45,15 @@ server, may still be sending to a caller's old address, and if its next holder i
 gets those packets. So alternate between two ranges with `--first-port` and `--last-port`, and leave
 each unused for at least 5 minutes.
 
+## Seeing what each device carries
+Each line of totals comes just after a line for each device that had a packet carried, or dropped as
+`over_limit`, since the last totals:
+
+    info: usage device="ann" packets_to_peers=5 bytes_to_peers=800 packets_from_peers=0 bytes_from_peers=0 dropped_over_limit=1
+
+It counts only that period, over all the device's sessions, even those that have ended. The lines are
+in order of the names' bytes, and a name is written so that it can be pasted into the limits file.
+
 ## Limiting or blocking a device
 `--limits FILE` reads lines such as these, and ignores blank ones and those that start with `#`:
 

@@ -61,3 +61,6 @@ fn parse_name(word: [u8]) -> List<u8>? {
   name = try word.percent_decode()
   if name.size <= max_name_size { name } else { none }
 }
+
+// Writes a device's name as the file would have it, escaping only what has to be.
+pub fn escape_name(name: [u8]) -> Text { name.percent_encode(keep: plain_bytes) }

@@ -55,3 +55,11 @@ test "the first bad line is named, counting those that are ignored" {
     }
   }
 }
+
+expect escape_name("aZ9._-@ *%~\"ë") == "aZ9._-@%20%2A%25%7E%22%C3%AB"
+
+test "a name from the log can be pasted into the file" (first: u8, rest: List<u8>) {
+  name = concat([[first], rest.first_items(63)])
+  expect parse("{escape_name(name)} blocked")
+    == Limits { by_device: Map.of_pairs([(name, :blocked)]) }
+}

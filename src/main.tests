@@ -10,6 +10,7 @@ import server/scenarios {
 import ./device {
   Answer, Ask, Caller, allocate_request, device_key, no_cookie, read_reply, secret, signed,
 }
+import ./usage { Measure }
 
 with scenarios
 
@@ -622,5 +623,86 @@ test "without --limits, SIGHUP does nothing" {
     var ann = join("ann")
     expect reload([("limits", "ann blocked")]).is_empty()
     expect ask("ann", edit ann, :renew) == :done
+  })
+}
+
+const voice = "v".repeat(160)
+
+// Sends the datagram that many times, with no time between them.
+fn send_burst(socket: Str, count: Int, bytes: [u8]) {
+  for _ in 0..count { _ = write_bytes(socket, bytes, 0s) }
+}
+
+test "the totals come just after each device's usage, which covers sessions that have ended" {
+  with_limits("ann 1000\nbo 400", () => {
+    var bo = join("bo"), ann = join("ann")
+    expect ask("ann", edit ann, :invite([bo.address])) == :done
+    expect ask("bo", edit bo, :invite([ann.address])) == :done
+    send_burst("ann", 6, ann.data_to(bo.address, voice))
+    for _ in 0..2 { expect receive("bo") == bo.data_from(ann.address, voice) }
+    expect receive("bo").is_empty()
+    expect ask("ann", edit ann, :release) == :done and ask("bo", edit bo, :release) == :done
+
+    since = checkpoint()
+    wait(2m)
+    [first, second, totals, later] = since.log_lines() else panic("four lines are logged")
+    expect first
+      == `info: usage device="ann" packets_to_peers=5 bytes_to_peers=800 `
+        + "packets_from_peers=0 bytes_from_peers=0 dropped_over_limit=1"
+    expect second
+      == `info: usage device="bo" packets_to_peers=0 bytes_to_peers=0 `
+        + "packets_from_peers=2 bytes_from_peers=320 dropped_over_limit=3"
+    expect totals.starts_with("info: traffic ") and totals.ends_with(" dropped_over_limit=4")
+    expect later == totals
+  })
+}
+
+test "usage is logged at a shutdown, under the name's escaped form" {
+  with_limits("* blocked\nZo%c3%ab%20B unlimited", () => {
+    var zoe = join("Zoë B")
+    expect ask("Zoë B", edit zoe, :invite([open_peer("friend", 7001)])) == :done
+    peer_sends("friend", zoe, voice)
+    since = checkpoint()
+    send_sigterm()
+    expect since.was_logged(`usage device="Zo%C3%AB%20B" packets_to_peers=0 `)
+  })
+}
+
+// Adds up one count over all the lines that have it.
+fn sum_of(name: Str, lines: [Text]) -> Int {
+  lines.sum(line => line.words().filter_map(word => word.strip_prefix("{name}=")?.to_int()).sum())
+}
+
+test "usage adds up to the totals, while callers talk through a reload and a period's end" {
+  with_limits("* 1000", () => {
+    since = checkpoint()
+    names = ["ann", "bo", "cy"]
+    var callers = names.map(name => join(name))
+    addresses = callers.map(caller => caller.address)
+    for i, edit caller in callers {
+      expect ask(names[i], edit caller, :invite(addresses)) == :done
+    }
+
+    wait(1m - 100ms - (checkpoint().at - since.at) * 1ms)
+    simulate(only: [], () => tasks.each_index(3, i => {
+      for round in 0..4 {
+        send_burst(names[i], 3, callers[i].data_to(addresses[(i + 1) % 3], voice))
+        if i == 0 and round == 1 { reload_config([("limits", "* 2000\ncy blocked")]) }
+        _ = tasks.sleep(100ms)
+      }
+    }))
+
+    send_sigterm()
+    var usage = List<Text>(), periods = 0
+    for line in since.log_lines() {
+      if line.starts_with("info: usage ") { usage.push(line) }
+      if not line.starts_with("info: traffic ") { continue }
+      periods += 1
+      for measure in Measure.all {
+        expect sum_of(measure.name, usage) == sum_of(measure.name, [line])
+      }
+    }
+
+    expect periods == 2 and sum_of("dropped_over_limit", usage) > 0
   })
 }

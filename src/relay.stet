@@ -10,6 +10,7 @@ import ./limits { Limits }
 import ./session { Origin, Session, answers_challenge }
 import ./signing { SigningKey }
 import ./traffic { Fate, Reason, Traffic }
+import ./usage { Usage, is_usage }
 import ./wire { Allocate, Command, Header, PeerName, Reply }
 
 // This counts resting addresses too, or one device could use them all up by ending its sessions.
@@ -22,6 +23,7 @@ pub type Relay {
   sessions: List<Session?>,  // by slot; one that has ended stays until its slot is needed
   budgets: Budgets = Budgets(),
   totals: Traffic = Traffic {},
+  usage: Usage = Usage(),
 } where sessions.size == addresses.count
   // No caller's packets are ever sent back into a relay address.
   claim every entry in @sessions {
@@ -335,7 +337,9 @@ pub fn Relay.record(edit self, step: Step, was_sent: Bool) {
   @totals.record(fate)
   slot = step.slot else return
   if slot >= @addresses.count { unknown_slot() }
-  if edit @sessions[slot] is some(session) { session.record(fate) }
+  edit session = @sessions[slot] else return
+  session.record(fate)
+  if is_usage(fate) { @usage.record(session.origin.device, fate) }
 }
 
 pub fn Relay.set_limits(edit self, limits: Limits, now: MonotonicTime) {
@@ -375,14 +379,16 @@ fn Step.fate(self, was_sent: Bool) -> Fate {
   }
 }
 
-pub data Report { live_sessions: Int, totals: Traffic }
+pub data Report { live_sessions: Int, totals: Traffic, usage: List<(List<u8>, Traffic)> }
 
-pub fn Relay.report(self, now: MonotonicTime) -> Report {
+// Ends a period of usage, and frees what was kept for the devices that have gone.
+pub fn Relay.take_report(edit self, now: MonotonicTime) -> Report {
   claim result.totals == @totals
   claim result.live_sessions == @sessions.count(entry => entry is some(held) and now < held.expires)
 
   live_sessions = @sessions.count(entry => entry is some(session) and session.is_live(now))
-  Report { live_sessions, totals: @totals }
+  @budgets.forget_idle(now)
+  Report { live_sessions, totals: @totals, usage: @usage.take_lines() }
 }
 
 fn Relay.route_to_caller(

@@ -104,7 +104,7 @@ test "a replayed request for an address starts nothing, even where its last sess
   expect bench.allocate_with(home(), "ann", 1, cookie) is :allocated(_, _)
   bench.now += 15m
   expect bench.allocate_with(home(), "ann", 1, cookie) is :challenge(_)
-  expect bench.relay.report(bench.now).live_sessions == 0
+  expect bench.relay.take_report(bench.now).live_sessions == 0
 }
 
 test "one device can't take every address" {
@@ -788,7 +788,7 @@ test "a block ends all of a device's sessions, and its code wins over the others
   }
 
   bench.load("* blocked")
-  expect bench.relay.report(bench.now).live_sessions == 0
+  expect bench.relay.take_report(bench.now).live_sessions == 0
   expect bench.allocate(home(), each("ann", "bo"), each(u64(0), 32)) == :refused(10)
 }
 
@@ -816,4 +816,31 @@ test "when a rate changes, the allowance keeps what it has, cut down to the new 
   expect bench.ask(edit bo, :renew) == :done
   bench.now += 1s
   expect bench.send_many(4, for_peer(ann)) == 3
+}
+
+fn Bench.take_usage(edit self) -> List<Text> {
+  @relay.take_report(@now).usage.map(((name, traffic)) => {
+    "{name.utf8_lossy()} {usage.Measure.all.map(measure => measure.count_in(traffic))}"
+  })
+}
+
+test "usage covers one period and all of a device's sessions, in order of the names' bytes" {
+  var bench = Bench(count: 6)
+  for name in ["é", "anna", "ann", "Zed"] { _ = bench.join_call(name) }
+  ann = bench.join_call("ann", nonce: 2)
+  expect bench.take_usage()
+    == ["Zed [0, 0, 1, 0, 0]", "ann [0, 0, 2, 0, 0]", "anna [0, 0, 1, 0, 0]", "é [0, 0, 1, 0, 0]"]
+  expect bench.send_many(2, for_peer(ann)) == 2
+  expect bench.take_usage() == ["ann [2, 320, 0, 0, 0]"]
+  expect bench.take_usage().is_empty() and bench.relay.budgets == Budgets()
+}
+
+test "the only drop that gives a device a usage line is over_limit" {
+  var bench = Bench.limited_by("ann 1")
+  (ann, bo) = (bench.join_with_peer("ann"), bench.join_with_peer("bo"))
+  expect bench.peer_sends(peer(1), ann) == :drop(:over_limit)
+  expect bench.peer_sends(peer(2), bo) == :drop(:not_invited)
+  step = bench.relay.from_peer(1, peer(1), voice, bench.now)
+  bench.relay.record(step, was_sent: false)
+  expect bench.take_usage() == ["ann [0, 0, 0, 0, 1]"]
 }

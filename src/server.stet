@@ -3,13 +3,22 @@ import logging
 import net
 import tasks
 import ./addresses { Addresses }
+import ./limits { escape_name }
 import ./relay { Action, Relay, Step }
+import ./usage { Measure }
 import ./wire
 
 // Other callers' packets wait behind a send, and late audio is useless.
 const max_send_wait = 5ms
 
-pub shared port Hub = Relay { from_caller, from_peer, from_neighbor, record, report, set_limits }
+pub shared port Hub = Relay {
+  from_caller,
+  from_peer,
+  from_neighbor,
+  record,
+  take_report,
+  set_limits,
+}
 
 pub type Sockets { main: net.Socket, by_slot: List<net.Socket> }
 
@@ -118,9 +127,14 @@ fn receive_each(socket: net.Socket, handle: fn(net.Peer, [u8])) {
   }
 }
 
-// Logs the totals since the start.
+// Logs each device's usage since the last call, and then the totals since the start.
 pub fn log_traffic() {
-  report = Hub.report(Clock.monotonic())
+  report = Hub.take_report(Clock.monotonic())
+  for (device, traffic) in report.usage {
+    counts = Measure.all.map(measure => (copy measure.label, measure.count_in(traffic)))
+    logging.log(:info, "usage", fields: [("device", "{escape_name(device)}")], numbers: counts)
+  }
+
   var numbers: List<(LogLine, Int)> = [("sessions", report.live_sessions)]
   numbers.append(report.totals.log_fields())
   logging.log(:info, "traffic", numbers: numbers)
