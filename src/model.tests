@@ -5,6 +5,7 @@ import net
 import random
 import ./addresses { Addresses }
 import ./device { Answer, Ask, Caller, allocate_request, device_key, no_cookie, read_reply }
+import ./limits
 import ./relay { Action, Relay }
 
 // These are few, so that random events often name the same ones.
@@ -19,6 +20,15 @@ table Pause | time: Duration {
   long      | 5m
 }
 
+// Every packet here costs 42 bytes.
+table Plan | file: Str      | rate: Int? {
+  open     | "bo blocked"   | none
+  too_slow | "ann 41"       | 41
+  slow     | "* 42"         | 42
+  faster   | "ann 125\n* 1" | 125
+  blocked  | "ann blocked"  | none
+}
+
 type Wish = renew | release | invite(Friend) | bind(Number, Friend) | move(cookie_from: Place)
 
 type Event =
@@ -30,6 +40,8 @@ type Event =
   | friend_sends(Friend)
   | send_to(Friend, Place)
   | send_on(Number, Place)
+  | reload(Plan)
+  | log_totals
 
 fn Place.address(self) -> net.Peer { net.fake_sender([192, 0, 2, u8(Int(self))], 5000) }
 
@@ -49,6 +61,28 @@ fn Number.channel(self) -> u16 {
 data SentCookie { bytes: List<u8>, place: Place, at: MonotonicTime }
 data Request { bytes: List<u8>, number: u64, ask: Ask }
 
+// An allowance, in thousandths of a byte. Unlike the relay's, it's topped up whenever time passes.
+data Meter { rate: Int? = none, left: Int = 0, refusals: Int = 0 }
+
+fn Meter.wait(edit self, time: Duration) {
+  if @rate is some(rate) { @left = min(@left + rate * time.ms(), rate * 1000) }
+}
+
+fn Meter.set_rate(edit self, new: Int?) {
+  if new is some(rate) {
+    @left = if @rate is none { rate * 1000 } else { min(@left, rate * 1000) }
+  }
+
+  @rate = new
+}
+
+fn Meter.pay(edit self) -> Bool {
+  if @rate is none { return true }
+  is_covered = @left >= 42_000
+  if is_covered { @left -= 42_000 } else { @refusals += 1 }
+  is_covered
+}
+
 type World {
   relay: Relay,
   caller: Caller,
@@ -64,6 +98,8 @@ type World {
   invited: List<(Endpoint, MonotonicTime)> = [],
   bound: List<(u16, Endpoint, MonotonicTime)> = [],
   heard: Set<Friend> = Set(),
+  sending: Meter = Meter {},
+  receiving: Meter = Meter {},
 }
 
 fn World.new() -> World {
@@ -172,6 +208,11 @@ fn World.friend_sends(edit self, friend: Friend) {
     return
   }
 
+  if not @receiving.pay() {
+    expect action == :drop(:over_limit)
+    return
+  }
+
   @heard.add(friend)
   frame = match @bindings(10m).first_where(((_, p)) => p == peer) {
     some((channel, _)) => @caller.on_channel(channel, "hi")
@@ -186,7 +227,11 @@ fn World.caller_sends(edit self, frame: [u8], meant_for: Friend?, from: Place) {
   if from != @path or @now >= @ends {
     expect action is :turn_away(_, notice) and notice.size <= frame.size
   } else if meant_for is some(friend) and @heard.has(friend) {
-    expect action == :to_peer(0, friend.address(), ['y', 'o'])
+    if @sending.pay() {
+      expect action == :to_peer(0, friend.address(), ['y', 'o'])
+    } else {
+      expect action == :drop(:over_limit)
+    }
   } else {
     expect action is :drop(_)
   }
@@ -197,6 +242,8 @@ fn World.play(edit self, event: Event) {
     :wait(pause, renews_first) => {
       if renews_first { @ask(:renew, @path) }
       @now += pause.time
+      @sending.wait(pause.time)
+      @receiving.wait(pause.time)
       for friend in Friend.all {
         if not @is_invited(friend.endpoint()) { @heard.swap_remove(friend) }
       }
@@ -217,6 +264,13 @@ fn World.play(edit self, event: Event) {
       friend = Friend.all.first_where(each => live.has((number.channel(), each.endpoint())))
       @caller_sends(@caller.on_channel(number.channel(), "yo"), friend, from)
     }
+    :reload(plan) => {
+      @relay.set_limits(limits.parse(plan.file), @now)
+      @sending.set_rate(plan.rate)
+      @receiving.set_rate(plan.rate)
+      if plan is :blocked and @now < @ends { @ends = @now }
+    }
+    :log_totals => _ = @relay.take_report(@now)
   }
 }
 
@@ -247,4 +301,22 @@ test "the relay agrees with the model through a long call" {
   }
 
   expect world.now < world.ends and world.bound.size > 20
+}
+
+test "the relay agrees with the model through a busy call whose rate keeps changing" {
+  var world = World(), rng = random.new(each(u64(1), 2, 3))
+  for _ in 0..3000 {
+    friend = Friend.all[rng.below(3)]
+    world.play(match rng.below(12) {
+      0 => :wait(Pause.all[rng.below(2)], renews_first: true)
+      1 => :ask(:invite(friend), world.path)
+      2 => :roam(Place.all[rng.below(3)])
+      3 => :reload(Plan.all[rng.below(4)])  // A block would end the call.
+      4 => :log_totals
+      5..=7 => :friend_sends(friend)
+      else => :send_to(friend, world.path)
+    })
+  }
+
+  expect world.sending.refusals > 100 and world.receiving.refusals > 100
 }
