@@ -1,11 +1,13 @@
 #!/usr/bin/env python3
-"""Runs the built relay on real sockets: its options, a call, the largest sizes and a full house."""
+"""Runs the built relay on real sockets: its options, a call, limits and the largest sizes."""
 import contextlib
 import os
 import random
+import signal
 import socket
 import subprocess
 import sys
+import time
 
 sys.dont_write_bytecode = True
 DEMO = os.path.join(os.path.dirname(os.path.abspath(__file__)), "..", "demo")
@@ -20,7 +22,7 @@ ENVIRONMENT = {**os.environ, "RELAY_SECRET": SECRET}
 
 @contextlib.contextmanager
 def running_relay(addresses, host="--host 127.0.0.1"):
-    """Yields a list, which holds the log's lines once the relay has stopped."""
+    """Yields the process, and a list that holds the log's lines once the relay has stopped."""
     for _ in range(10):  # Another program may have one of the range's ports.
         first = random.randrange(10_000, 30_000)
         options = f"{host} --port {PORT} --first-port {first} --last-port {first + addresses - 1}"
@@ -36,7 +38,7 @@ def running_relay(addresses, host="--host 127.0.0.1"):
 
     log = []
     try:
-        yield log
+        yield relay, log
     finally:
         relay.terminate()
         log.extend(relay.communicate(timeout=10)[1].splitlines())
@@ -86,13 +88,13 @@ def check_demo():
 
 def check_named_host():
     """For a name, as for 0.0.0.0, the relay asks the system for this machine's addresses."""
-    with running_relay(1, host="--host localhost --public 203.0.113.1") as log:
+    with running_relay(1, host="--host localhost --public 203.0.113.1") as (_, log):
         pass
     assert "sessions=0" in log[-1], log
 
 
 def check_forbidden_peers():
-    with running_relay(2, host="--host 127.0.0.1 --public 203.0.113.5 --allow-peers 127.0.0.4") as log:
+    with running_relay(2, host="--host 127.0.0.1 --public 203.0.113.5 --allow-peers 127.0.0.4") as (_, log):
         eve = join("eve")
         service, stranger, media = (open_peer(f"127.0.0.{n}") for n in (2, 3, 4))
         eve.invite(service.getsockname(), media.getsockname())
@@ -118,7 +120,7 @@ def check_forbidden_peers():
 
 
 def check_sizes():
-    with running_relay(1) as log:
+    with running_relay(1) as (_, log):
         ann, peer = join("n" * 64), open_peer()
         ann.invite(peer.getsockname())
         peer.sendto(bytes(65_507), ann.address)
@@ -137,7 +139,7 @@ def check_sizes():
 
 def check_full_house():
     """Every address is in use with all the invitations that it can hold, and every caller moves."""
-    with running_relay(500) as log:
+    with running_relay(500) as (_, log):
         peer, devices = open_peer(), [join(f"device-{n}") for n in range(500)]
         assert refusal_of(lambda: join("one too many")) == 2
         for device in devices:
@@ -154,6 +156,62 @@ def check_full_house():
             for device in devices[start:start + 50]:
                 assert device.receive() == (0x7FFF - 63, device.port)
     assert "sessions=500" in log[-1] and "packets_from_peers=500" in log[-1], log
+    assert sum(line.startswith("info: usage ") for line in log) == 500, log
+
+
+def write_limits(text):
+    """Replaces the file, as an editor does."""
+    with open("limits.new", "w") as file:
+        file.write(text)
+    os.replace("limits.new", "limits")
+
+
+def check_reloads():
+    with running_relay(1) as (relay, _):
+        relay.send_signal(signal.SIGHUP)
+        join("ann")
+
+    write_limits("")
+    with running_relay(2, host="--host 127.0.0.1 --limits limits") as (relay, _):
+        def reload(text):
+            write_limits(text)
+            relay.send_signal(signal.SIGHUP)
+            return relay.stderr.readline()
+
+        bo, many = join("bo"), "".join(f"device-{n} 1000000000\n" for n in range(100_000))
+        assert "--limits: line 100002 " in reload(many + "bo blocked\nann fast")
+        bo.ask(RENEW)
+        assert "limits reloaded" in reload(many + "bo blocked")
+        assert refusal_of(lambda: bo.ask(RENEW)) == 1 and refusal_of(lambda: join("bo")) == 10
+        assert "limits reloaded" in reload("")
+        join("bo")
+
+
+def join_pair(*names):
+    first, second = map(join, names)
+    first.invite(second.address)
+    second.invite(first.address)
+    return first, second
+
+
+def check_bulk_traffic():
+    write_limits("* 20000")
+    with running_relay(4, host="--host 127.0.0.1 --limits limits") as (_, log):
+        (mallory, sink), (ann, bo) = join_pair("mallory", "sink"), join_pair("ann", "bo")
+        start = time.monotonic()
+        while time.monotonic() < start + 3:
+            for speaker, listener in (ann, bo), (bo, ann):
+                speaker.send(listener.address, bytes(160))
+                assert listener.receive() == (speaker.address, bytes(160))
+            next_frame = time.monotonic() + 0.02
+            while time.monotonic() < next_frame:
+                for _ in range(32):
+                    mallory.send(sink.address, bytes(1200))
+                mallory.ask(RENEW)  # Waiting for the relay keeps the system from discarding any.
+        carried = mallory.report()["packets_to_peers"]
+        assert 16 < carried <= (time.monotonic() - start + 1) * 20_000 / 1240, carried
+    assert [line.endswith(" dropped_over_limit=0") for line in log[-5:-2]] == [True, True, False], log
+    assert f'device="mallory" packets_to_peers={carried} ' in log[-3], log
 
 
 check_options()
@@ -162,3 +220,5 @@ check_named_host()
 check_forbidden_peers()
 check_sizes()
 check_full_house()
+check_reloads()
+check_bulk_traffic()
