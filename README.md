@@ -88,13 +88,14 @@ These hold for every datagram and every state of the relay. The numbers are thos
   that covers all of PROTOCOL.md's inner hosts and that host's other ports, apart from the hosts that
   are allowed. A relay address or an allowed host is never forbidden.
 - A peer's packet is passed on exactly when that peer is invited and the session is live, unless it's
-  too large, has no source, forges a relay address or is from a forbidden peer. It goes whole to the
-  session's confirmed address, behind the exact header for that peer and that port.
+  too large, has no source, forges a relay address, is from a forbidden peer or is over the device's
+  limit. It goes whole to the session's confirmed address, behind the exact header for that peer and
+  that port.
 - Only a signed, fresh `invite` that lists a peer invites it, and for 5 minutes.
 - A caller's data leaves only if it came from the confirmed address, and only for the invited peer
   that it named. That peer has to have spoken to this session, with no gap in its invitation since,
-  unless it's another address of this relay. All such data does leave, unless it's too large or
-  for a forbidden peer.
+  unless it's another address of this relay. All such data does leave, unless it's too large, for a
+  forbidden peer or over the device's limit.
 - A datagram at the main port gets at most one reply. Unless its sender is the session's confirmed
   address, the reply is no larger than the datagram.
 - What's sent back to someone with neither a signature nor the session's address depends on no
@@ -131,16 +132,34 @@ These hold for every datagram and every state of the relay. The numbers are thos
   the datagram was for, and to no other. A packet between two callers counts once for each.
 - The number of sessions that's given to the log is the number that are live.
 
+**Limits and usage (10, 11, 12)**
+- Each packet that's carried for a device with a rate is charged its payload plus 40 bytes, to that
+  device's allowance for that direction. No other datagram changes any allowance, except one whose
+  send then fails.
+- While its rate stays the same, an allowance pays at most T + 1 seconds' worth in any T seconds.
+- A reload gives every device the limit that was read for it. An allowance keeps what it has, cut down
+  to the new size, and a new one is full. Forgetting an idle device changes neither its limit nor
+  what it has left.
+- A reload ends the live sessions of blocked devices, and changes no other session. No request then
+  gives a blocked device a live session, and no packet is let through for it.
+- The usage that's given to the log adds up to what the totals have gained since the last time, and
+  each packet in it is under its own session's device.
+
 Callers are given the host in `--public`, if there is one. No index or sum can crash the relay, and
 nor can a datagram's bytes or its source.
 
 ### Where the proofs stop
 - They're about one datagram at a time. The loop that reads the sockets, and gives each datagram its
   sender, its slot and the time, is only tested, as is opening the right socket for each slot.
+- The bound of T + 1 seconds is proved for any series of charges to one allowance, and each of the
+  relay's steps is proved to charge as it should, but no single claim covers a whole run.
+- Limits and blocks apply when a packet is read. One that's already waiting for a full socket can
+  still leave up to 5 milliseconds later.
 - They show that tags are checked, and not that HMAC can't be forged or that the system's random
   bytes can't be guessed. They believe a datagram's source address.
 - A few assumptions are checked as the relay runs, and it would stop if one failed: that the clock
-  doesn't go back, a slot exists, and no count passes 2^63.
+  doesn't go back, a slot exists, a carried packet's slot still has a session when it's recorded,
+  and no count passes 2^63.
 
 ## What's only tested
 - That a well-formed request is parsed and a malformed one is refused, and the bytes of signed replies.
@@ -150,6 +169,8 @@ nor can a datagram's bytes or its source.
 - Which reason a drop is given, the order of a report's counts, and the log's text.
 - How `--allow-peers` is read, that the relay's other hosts are forbidden, and that no peer is
   forbidden beyond PROTOCOL.md's rule.
+- How the limits file is read, at the start and on SIGHUP, and that a bad one changes nothing.
+- Which devices get a usage line, the lines' order, and that idle devices are forgotten.
 - That a send is given up after 5 milliseconds.
 - That the secret isn't printed or logged.
 - Which sources count as the relay's own, beyond the addresses that callers are given. With `--host`
@@ -185,4 +206,7 @@ every address in use.
 - Someone who can both read and outrun a device's packets can put themselves on its path.
 - Sessions are kept in memory, so a restart ends them. It also refills every allowance.
 - Datagrams that the system discards before the relay reads them, as in a flood, aren't counted.
+- Packets wait while a reload is parsed, which took about 40 milliseconds for 100,000 lines.
+- If the log is a pipe whose reader falls 1 MB behind, Stet's runtime drops lines and says how many.
+  The usage lines that are left then don't add up to the totals.
 - No cryptographer has reviewed the protocol, or Stet's SHA-256.

@@ -4,13 +4,13 @@ part relay_terms
 import addr { Endpoint }
 import net
 import ./addresses { Addresses }
-import ./budgets { Budgets }
+import ./budgets { Budgets, Direction }
 import ./cookies { Cookies, clock_went_back, salt_from }
 import ./limits { Limits }
 import ./session { Origin, Session, answers_challenge }
 import ./signing { SigningKey }
 import ./traffic { Fate, Reason, Traffic }
-import ./usage { Usage, is_usage }
+import ./usage { Measure, Usage, is_usage }
 import ./wire { Allocate, Command, Header, PeerName, Reply }
 
 // This counts resting addresses too, or one device could use them all up by ending its sessions.
@@ -24,6 +24,7 @@ pub type Relay {
   budgets: Budgets = Budgets(),
   totals: Traffic = Traffic {},
   usage: Usage = Usage(),
+  last_reported: ProofOnly<Traffic> = proof_only(Traffic {}),  // the totals in the latest report
 } where sessions.size == addresses.count
   // No caller's packets are ever sent back into a relay address.
   claim every entry in @sessions {
@@ -31,6 +32,13 @@ pub type Relay {
       not @addresses.leads_back(path)
     }
   }
+
+  // All that the totals have gained since the latest report is in some device's usage.
+  claim every measure: Measure {
+    measure.count_in(@totals) == measure.count_in(@last_reported) + @usage.total(measure)
+  }
+
+  claim every method except [take_report] { @last_reported == old @last_reported }
 
 pub type Action =
   | drop(Reason)
@@ -78,6 +86,7 @@ pub fn Relay.from_caller(edit self, sender: net.Peer, datagram: [u8], now: Monot
   claim every slot in 0..@addresses.count {
     if (old self).session_at(slot) is some(before) and now < before.expires + 5m {
       @session_at(slot) is some(after)
+        and after.origin == before.origin
         and after.key == before.key
         and after.last_number >= before.last_number
         and (after.path == before.path
@@ -90,10 +99,20 @@ pub fn Relay.from_caller(edit self, sender: net.Peer, datagram: [u8], now: Monot
   }
 
   // A request without the right signature changes nothing, and gets no reply. Nor does any other
-  // datagram change anything.
+  // datagram change anything, except that a caller's own data is charged.
   claim if not (old self).is_signed_request(datagram) {
-    identical(self, old self)
+    identical(Relay { ..self, budgets: old @budgets }, old self)
       and (result.action is :drop(_) or wire.parse(datagram) is some(:data(_, _, _)))
+  }
+
+  claim identical(@budgets, old @budgets)
+    or (wire.parse(datagram) is some(:data(port, _, _)) and @session_on(port)?.path == sender)
+  claim @has_charged_for(result, old self, now)
+
+  // A blocked device can't start or revive a session, and none of its data leaves.
+  claim if (old self).keeps_out_blocked(now) { @keeps_out_blocked(now) }
+  claim if result.action is :to_peer(slot, _, _) | :to_neighbor(slot, _, _) {
+    not @is_blocked(slot)
   }
 
   // What an outsider gets back depends on no session and no key, so it can't tell who's on a call.
@@ -214,10 +233,11 @@ pub fn Relay.from_caller(edit self, sender: net.Peer, datagram: [u8], now: Monot
       and @may_send(sender, datagram, slot, @addresses.at(neighbor), payload, now)
   }
 
-  // And all such data does leave, unless it's too large.
+  // And all such data does leave, unless it's too large or its device can't afford it.
   claim every peer: Endpoint {
     if wire.parse(datagram) is some(:data(port, _, payload))
         and payload.size <= 65_486
+        and (old self).can_afford(Int(port) - @addresses.first_port, :to_peers, payload.size, now)
         and @may_send(sender, datagram, Int(port) - @addresses.first_port, peer, payload, now) {
       result.action is :to_peer(_, _, _) | :to_neighbor(_, _, _)
     }
@@ -282,6 +302,8 @@ pub fn Relay.from_peer(
 
   claim @has_same_terms(old self) and @has_same_counts(old self, now)
   claim result.counts_toward(slot, payload)
+  claim @has_charged_for(result, old self, now)
+  claim if @is_blocked(slot) { result.action is :drop(_) }
 
   if slot >= @addresses.count { unknown_slot() }
 
@@ -305,8 +327,11 @@ pub fn Relay.from_neighbor(
   now: MonotonicTime,
 ) -> Step {
   claim never panics except [unknown_slot]
-  claim @is_right_for_packet(result.action, slot, @addresses.at(neighbor), payload, now)
+  claim (old self).is_right_for_packet(result.action, slot, @addresses.at(neighbor), payload, now)
+  claim identical(Relay { ..self, budgets: old @budgets }, old self)
   claim result.counts_toward(slot, payload)
+  claim @has_charged_for(result, old self, now)
+  claim if @is_blocked(slot) { result.action is :drop(_) }
 
   if max(slot, neighbor) >= @addresses.count { unknown_slot() }
   action = @route_to_caller(slot, @addresses.at(neighbor), payload, now)
@@ -333,16 +358,43 @@ pub fn Relay.record(edit self, step: Step, was_sent: Bool) {
     }
   }
 
+  // If it's usage, it's added to its own device's.
+  claim if is_usage(step.fate(was_sent)) {
+    step.slot is some(slot)
+      and @session_at(slot) is some(session)
+      and @usage.has_added(session.origin.device, step.fate(was_sent), old @usage)
+  } else {
+    identical(@usage, old @usage)
+  }
+
+  // A failed send isn't refunded.
+  claim identical(@budgets, old @budgets)
+
   fate = step.fate(was_sent)
   @totals.record(fate)
-  slot = step.slot else return
-  if slot >= @addresses.count { unknown_slot() }
-  edit session = @sessions[slot] else return
-  session.record(fate)
-  if is_usage(fate) { @usage.record(session.origin.device, fate) }
+  if step.slot is some(slot) and slot >= @addresses.count { unknown_slot() }
+  if step.slot is some(slot) and edit @sessions[slot] is some(session) {
+    session.record(fate)
+    if is_usage(fate) { @usage.record(session.origin.device, fate) }
+  } else if is_usage(fate) {
+    panic("only a session's packets are carried or limited, and its slot is never emptied")
+  }
 }
 
 pub fn Relay.set_limits(edit self, limits: Limits, now: MonotonicTime) {
+  claim @budgets.has_adopted(limits, old @budgets, now)
+  claim @keeps_out_blocked(now)
+  claim @totals == old @totals and identical(@usage, old @usage)
+
+  // Only a blocked device's live sessions end, and their addresses rest from now.
+  claim every slot in 0..@addresses.count {
+    match (@session_at(slot), (old self).session_at(slot)) {
+      (some(new), some(was)) => new.is_same_but_for_expiry(was)
+        and new.expires == if @is_blocked(slot) and now < was.expires { now } else { was.expires }
+      (new, was) => new is none and was is none
+    }
+  }
+
   @budgets.set_limits(limits, now)
   for edit entry in @sessions {
     if edit entry is some(session) and @budgets.blocks(session.origin.device) { session.end(now) }
@@ -386,8 +438,20 @@ pub fn Relay.take_report(edit self, now: MonotonicTime) -> Report {
   claim result.totals == @totals
   claim result.live_sessions == @sessions.count(entry => entry is some(held) and now < held.expires)
 
+  // The usage lines add up to what the totals have gained since the last report.
+  claim @last_reported == result.totals
+  claim every measure: Measure {
+    result.usage.sum(line => measure.count_in(line.1))
+      == measure.count_in(result.totals) - measure.count_in(old @last_reported)
+  }
+
+  // No caller can tell that it happened.
+  claim identical(@sessions, old @sessions) and @totals == old @totals
+  claim @budgets.is_worth_the_same_as(old @budgets, now)
+
   live_sessions = @sessions.count(entry => entry is some(session) and session.is_live(now))
   @budgets.forget_idle(now)
+  @last_reported = proof_only(@totals)
   Report { live_sessions, totals: @totals, usage: @usage.take_lines() }
 }
 
@@ -499,6 +563,10 @@ fn Relay.allocate(
         and new.invitations.by_peer.is_empty()
         and new.channels.by_number.is_empty())
   }
+
+  // A device is only told that it's blocked if it is, and then it's told nothing else.
+  claim result is :challenge(_)
+    or (result is :refused(:device_blocked)) == (@budgets.of_device(request.device) is :blocked)
 
   // The relay is only full if no address has rested.
   claim if result is :refused(:relay_full) {

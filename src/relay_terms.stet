@@ -68,9 +68,10 @@ spec fn Relay.is_stale_request(self, datagram: [u8]) -> Bool {
     and header.number <= session.last_number
 }
 
-// A packet is passed on exactly when its sender is invited and isn't forbidden, and it fits. It
-// then goes whole to the session's confirmed address, behind a header that names that peer and the
-// session's port. Otherwise nothing is sent to anybody.
+// A packet is passed on exactly when its sender is invited and isn't forbidden, and it fits
+// both a datagram and the device's budget. It then goes whole to the session's confirmed address,
+// behind a header that names that peer and the session's port. Otherwise nothing is sent to
+// anybody.
 spec fn Relay.is_right_for_packet(
   self,
   action: Action,
@@ -82,7 +83,8 @@ spec fn Relay.is_right_for_packet(
   if @session_at(slot) is some(session)
       and session.has_invited(peer, now)
       and not @addresses.forbids(peer)
-      and payload.size <= 65_486 {
+      and payload.size <= 65_486
+      and @can_afford(slot, :from_peers, payload.size, now) {
     action is :to_caller(path, frame)
       and path == session.path
       and session.is_name_of(session.name_of(peer, now), peer, now)
@@ -114,7 +116,46 @@ spec fn Relay.may_send(
     and session.is_name_of(name, peer, now)
 }
 
-// Every session has the same address, lifetime, invitations and channels as before.
+spec fn Relay.can_afford(
+  self,
+  slot: Int,
+  direction: Direction,
+  payload_size: Int,
+  now: MonotonicTime,
+) -> Bool {
+  @session_at(slot) is some(session)
+    and @budgets.of_device(session.origin.device).covers(direction, payload_size, now)
+}
+
+// A packet that's carried was charged to its session's device, and nothing else costs anybody.
+spec fn Relay.has_charged_for(self, step: Step, before: Relay, now: MonotonicTime) -> Bool {
+  direction: Direction = match step.action {
+    :to_peer(_, _, _) | :to_neighbor(_, _, _) => :to_peers
+    :to_caller(_, _) => :from_peers
+    :drop(_) | :turn_away(_, _) | :answer(_) => return @budgets.is_same_as(before.budgets)
+  }
+
+  step.slot is some(slot)
+    and before.session_at(slot) is some(session)
+    and @budgets.has_charged(
+      session.origin.device, direction, step.payload_size, before.budgets, now,
+    )
+}
+
+spec fn Relay.is_blocked(self, slot: Int) -> Bool {
+  @session_at(slot) is some(session) and @budgets.of_device(session.origin.device) is :blocked
+}
+
+// No blocked device has a live session.
+spec fn Relay.keeps_out_blocked(self, now: MonotonicTime) -> Bool {
+  every slot in 0..@addresses.count {
+    if @is_blocked(slot) {
+      @session_at(slot) is some(session) and session.expires <= now
+    }
+  }
+}
+
+// Every session has the same device, address, lifetime, invitations and channels as before.
 spec fn Relay.has_same_terms(self, before: Relay) -> Bool {
   every slot in 0..@addresses.count {
     match (@session_at(slot), before.session_at(slot)) {

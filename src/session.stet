@@ -48,7 +48,8 @@ pub spec fn Session.has_invited(self, peer: Endpoint, now: MonotonicTime) -> Boo
 }
 
 pub spec fn Session.has_same_terms(self, before: Session) -> Bool {
-  @key == before.key
+  @origin == before.origin
+    and @key == before.key
     and @path == before.path
     and @last_number == before.last_number
     and @expires == before.expires
@@ -60,6 +61,10 @@ pub spec fn Session.has_same_terms(self, before: Session) -> Bool {
 
 pub spec fn Session.is_same_but_for_invitations(self, before: Session) -> Bool {
   identical(self, Session { ..before, invitations: @invitations })
+}
+
+pub spec fn Session.is_same_but_for_expiry(self, before: Session) -> Bool {
+  identical(self, Session { ..before, expires: @expires })
 }
 
 pub spec fn Session.invitation_for(self, peer: Endpoint) -> Invitation? {
@@ -184,7 +189,7 @@ pub fn Session.handle(
     identical(self, Session { ..old self, last_number: @last_number })
   }
 
-  claim @key == old @key and @expires >= min(old @expires, now)
+  claim @origin == old @origin and @key == old @key and @expires >= min(old @expires, now)
   claim @channels.keeps_numbers_of(old @channels, now)
 
   claim @invitations.hears_nobody_new(old @invitations, now)
