@@ -117,7 +117,7 @@ fn read_limits(file: cli.File) -> Limits {
   }
 }
 
-// This doesn't use settings.on_reload, which refuses a file whose last line has been taken out.
+// This doesn't use settings.on_reload, which refuses a file that has become empty.
 fn reload_on_sighup(file: cli.File?) {
   var seen = 0
   while Reload.wait(seen) is :again(total) {
