@@ -1,9 +1,9 @@
 # Notes
 
 ## Open questions about the spec
-- Does a packet between two callers cost its sender if the receiver turns it down, say as `not_invited`?
-  For now it does, since the sender is charged first, and its report counts the packet as sent. Otherwise
-  rule 10 wouldn't hold for those counts. So if the sender is short, the reason is `over_limit`.
+- Should a peer that was dismissed get a new channel even if the session has 256, counting those that are
+  resting? For now that `bind` is refused with code 9, like any other. A dismissed peer's number has to
+  rest (rule 5), so it still counts. The peer can take its old number back, or go without a channel.
 
 ## Rules that must always hold
 1. I never get a packet from a peer that I haven't invited, or whose invitation has expired.
@@ -21,6 +21,10 @@
     never costs more than T + 1 seconds' worth.
 11. A blocked device has no live session, and nothing is carried for it.
 12. Each count, added over all the usage lines so far, equals that count in the totals.
+13. Once I've dismissed a peer, nothing more passes between it and that session until I invite it again.
+14. Dismissing a peer leaves my other peers' invitations and channels, and every other session, as they
+    were.
+15. A packet between two callers costs its sender even if the receiver turns it down.
 
 ## Other rules
 PROTOCOL.md has the lifetimes, quotas and sizes, and README.md has the limits file and the usage lines.
@@ -37,6 +41,9 @@ PROTOCOL.md has the lifetimes, quotas and sizes, and README.md has the limits fi
 - `--allow-peers` may be repeated, and the lists add up. An entry with a space, or with bits set after
   its prefix as in `10.1.2.3/16`, is malformed.
 - An `invite` counts from when it reaches the relay, which can't tell when it was sent.
+- A dismissed peer's channel number rests for 5 minutes from the `dismiss` that ended its binding.
+  Dismissing the peer again doesn't lengthen that.
+- `dismiss` ends a peer's binding even if its invitation has already ended.
 - A request that's challenged overtakes earlier ones too, but doesn't use up its own number.
 - A session that has ended refuses `report` too, so a device asks for that before `release`.
 - The log's totals count from the start, and leave out any reason that has had no drops.
@@ -44,5 +51,7 @@ PROTOCOL.md has the lifetimes, quotas and sizes, and README.md has the limits fi
   a `#`. A comment can't follow a limit. A rate is digits alone, and may have leading zeros.
 - A device has its allowances from when it has a rate, even if it has never had a session. So one that
   arrives just after its rate was raised starts with the old rate's worth.
+- If the sender of a packet between two callers can't afford it, it's dropped as `over_limit`, whatever
+  the receiver would have done with it.
 - A peer has spoken once its packet is charged, even if the send then fails.
 - A device whose packets were all lost to `send_failed` gets no usage line.
