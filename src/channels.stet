@@ -4,7 +4,7 @@ import ./wire { Channel, Refusal }
 
 const channel_lifetime = 10m
 
-// After a binding expires, its number can't mean another peer for this long, so that a late packet
+// After a binding ends, its number can't mean another peer for this long, so that a late packet
 // isn't sent to the wrong peer, or taken to be from one.
 const channel_rest = 5m
 
@@ -91,4 +91,13 @@ pub fn Channels.bind(edit self, channel: Channel, peer: Endpoint, now: Monotonic
 
   if @channel_of(peer, now) is some(current) and current != channel { fail :peer_has_channel }
   @by_number[channel] = Binding { peer, expires: now + channel_lifetime }
+}
+
+// Ends these peers' bindings. One that has already ended keeps its time, or its number would have
+// to rest again.
+pub fn Channels.end(edit self, peers: [Endpoint], now: MonotonicTime) {
+  listed = Set.of(peers)
+  for _, edit binding in @by_number {
+    if listed.has(binding.peer) { binding.expires = min(binding.expires, now) }
+  }
 }

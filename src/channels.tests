@@ -39,3 +39,38 @@ test "a full table refuses a new number, and doesn't cut a rest short" {
   channels.bind(0x4000, peer(0), start + 14m)
   channels.bind(0x7fff, peer(999), start + 15m)
 }
+
+test "a binding that's ended early rests for five minutes from then, however often it's ended" {
+  start = Clock.monotonic()
+  var channels = Channels()
+  channels.bind(0x4000, peer(1), start)
+  channels.bind(0x4001, peer(2), start)
+  channels.end([peer(1)], start + 1m)
+  expect channels.peer_of(0x4000, start + 1m) is none
+  expect channels.bind(0x4000, peer(3), start + 1m) fails :channel_resting
+
+  channels.end([peer(1), peer(1), peer(3)], start + 5m)
+  expect channels.bind(0x4000, peer(3), start + 6m - 1ms) fails :channel_resting
+  channels.bind(0x4000, peer(3), start + 6m)
+  expect channels.peer_of(0x4001, start + 10m - 1ms) == peer(2)
+}
+
+test "a peer whose binding was ended may have a new number, or its old one" {
+  start = Clock.monotonic()
+  var channels = Channels()
+  channels.bind(0x4000, peer(1), start)
+  channels.end([peer(1)], start)
+  number = each(u16(0x4000), 0x4001)
+  channels.bind(number, peer(1), start)
+  expect channels.channel_of(peer(1), start) == number
+}
+
+test "ending a binding makes no room in a full table until its number has rested" {
+  start = Clock.monotonic()
+  var channels = Channels()
+  for i in 0..256 { channels.bind(u16(0x4000 + i), peer(u16(i)), start) }
+  channels.end([peer(0), peer(1)], start)
+  expect channels.bind(0x7fff, peer(0), start + 5m - 1ms) fails :too_many_channels
+  channels.bind(0x4001, peer(1), start + 5m - 1ms)
+  channels.bind(0x7fff, peer(0), start + 5m)
+}
