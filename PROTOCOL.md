@@ -29,6 +29,7 @@ signed with the same key.
 | 0x14 | bind | channel (2), peer (endpoint) | done |
 | 0x15 | move | cookie (24) | done |
 | 0x16 | report | | report |
+| 0x17 | dismiss | count (1), that many endpoints | done |
 
 | Kind | Reply | Body |
 |-|-|-|
@@ -65,8 +66,8 @@ then rests for 5 minutes before it's given out again.
 
 ## Peers and data
 A peer sends and receives plain UDP at the relay address. An invitation is for one host and port,
-and lasts 5 minutes from the latest `invite` that lists it. Traffic renews nothing. The relay sends
-a peer nothing until a packet has come from it under that invitation.
+and lasts 5 minutes from the latest `invite` that lists it, or until `dismiss`. Traffic renews nothing.
+The relay sends a peer nothing until a packet has come from it under that invitation.
 
 A peer can also be another address of the same relay, which suits two devices that are both behind
 strict NATs. Once each has invited the other's relay address, either may speak first.
@@ -106,8 +107,8 @@ holds one second's worth at most, and refills steadily.
 
 A packet costs its payload plus 40 bytes. If the allowance covers that, it's charged and sent at once,
 and a failed send isn't refunded. Otherwise it's dropped and costs nothing, and its peer hasn't spoken
-by it. A packet between two callers is charged to its sender, and then to its receiver. Requests and
-replies are never limited or charged.
+by it. A packet between two callers is charged to its sender, and then to its receiver. It costs its
+sender even if the receiver turns it down. Requests and replies are never limited or charged.
 
 The operator may also block a device. Its live sessions then end as if it had released them, and its
 `allocate` is challenged as usual and then refused. Unblocking it brings no session back.
@@ -118,8 +119,23 @@ That peer's packets then arrive with a shorter header, and the device may send w
 
     either way    channel (2) | port (2) | payload
 
-The peer's invitation still has to be renewed. When a binding expires, its number rests for 5
-minutes, during which it can only be bound to the same peer.
+The peer's invitation still has to be renewed. When a binding expires or `dismiss` ends it, its number
+rests for 5 minutes, during which it can only be bound to the same peer.
+
+## Dismissing a peer
+Send `dismiss` when a peer leaves a call, so that it can't use up the device's allowance. For each
+peer that it lists:
+- The invitation ends at once, and no longer counts toward the 64. Packets from the peer, or for its
+  address, are dropped as `not_invited`.
+- The peer's channel binding ends too, even if its invitation already had. Data on that channel is
+  dropped as `unbound_channel`. The number rests from then, and counts toward the 256 while it does.
+- The peer can be invited again straight away, and bound to a new number or its old one. It has to
+  speak again before it's sent anything, unless it's another address of this relay.
+
+It's safe to repeat, and is refused only if the session has ended. The list may be empty, or name a
+peer twice, or one that isn't invited. The session keeps its address, its lifetime, its counts, its
+allowances and its other peers. No other session changes, so a caller who is dismissed keeps their
+own invitation for this address.
 
 ## Moving to another network
 A request from any address but the confirmed one isn't carried out. Its reply is a challenge. Send

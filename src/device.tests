@@ -30,6 +30,10 @@ pub fn endpoint_bytes(endpoint: Endpoint) -> List<u8> {
   concat([prefix, endpoint.address.bytes(), endpoint.port.be_bytes()])
 }
 
+fn peer_list(peers: [Endpoint]) -> List<u8> {
+  concat([[u8(peers.size)], peers.flat_map(endpoint_bytes)])
+}
+
 pub fn read_endpoint(bytes: [u8]) -> Endpoint {
   address = addr.from_bytes(bytes[..16]) else panic("16 bytes are an address")
   Endpoint { address: address.unmapped(), port: bytes.be16(16) else panic("no port") }
@@ -76,6 +80,7 @@ pub type Ask =
   | bind(u16, Endpoint)
   | move(List<u8>)
   | report
+  | dismiss(List<Endpoint>)
 
 // Builds the caller's next request.
 pub fn Caller.request(edit self, ask: Ask) -> List<u8> {
@@ -83,10 +88,11 @@ pub fn Caller.request(edit self, ask: Ask) -> List<u8> {
   (kind, body): (u8, List<u8>) = match ask {
     :renew => (0x11, [])
     :release => (0x12, [])
-    :invite(peers) => (0x13, concat([[u8(peers.size)], peers.flat_map(endpoint_bytes)]))
+    :invite(peers) => (0x13, peer_list(peers))
     :bind(channel, peer) => (0x14, concat([channel.be_bytes(), endpoint_bytes(peer)]))
     :move(cookie) => (0x15, cookie)
     :report => (0x16, [])
+    :dismiss(peers) => (0x17, peer_list(peers))
   }
 
   signed(@key, kind, @address.port, @number, body)

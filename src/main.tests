@@ -706,3 +706,41 @@ test "usage adds up to the totals, while callers talk through a reload and a per
     expect periods == 2 and sum_of("dropped_over_limit", usage) > 0
   })
 }
+
+test "a packet that's over the limit is its sender's usage, even if he has been dismissed" {
+  with_limits("bo 400", () => {
+    var ann = join("ann"), bo = join("bo")
+    expect ask("ann", edit ann, :invite([bo.address])) == :done
+    expect ask("bo", edit bo, :invite([ann.address])) == :done
+    expect ask("ann", edit ann, :dismiss([bo.address])) == :done
+    expect send("bo", bo.data_to(ann.address, "v".repeat(400))).is_empty()
+
+    since = checkpoint()
+    wait(1m)
+    [usage, totals] = since.log_lines() else panic("two lines are logged")
+    expect usage
+      == `info: usage device="bo" packets_to_peers=0 bytes_to_peers=0 `
+        + "packets_from_peers=0 bytes_from_peers=0 dropped_over_limit=1"
+    expect totals.starts_with("info: traffic ") and receive("ann").is_empty()
+  })
+}
+
+test "callers that share two peers each dismiss a different one at the same time" {
+  with_server(() => {
+    (names, peer_names) = (["ann", "bo"], ["p", "q"])
+    peers = [open_peer("p", 7001), open_peer("q", 7002)]
+    var callers = names.map(name => join(name))
+    for i, edit caller in callers { expect ask(names[i], edit caller, :invite(peers)) == :done }
+
+    sim.set_max_delay(max_simulated_delay)
+    simulate(only: [], () => tasks.each(edit callers, (i, caller) => {
+      expect ask(names[i], edit caller, :dismiss([peers[i]])) == :done
+    }))
+
+    for i, caller in callers {
+      for name in peer_names { peer_sends(name, caller, "hi") }
+      expect receive(names[i]) == caller.data_from(peers[1 - i], "hi")
+      expect receive(names[i]).is_empty()
+    }
+  })
+}

@@ -192,6 +192,7 @@ fn World.carry_out(edit self, ask: Ask) -> Answer {
       if @bindings(10m).any(((c, p)) => c != channel and p == peer) { return :refused(8) }
       @bound.push((channel, peer, @now))
     }
+    :dismiss(_) => panic("no wish is for this yet")
     :move(_) | :report => {}
   }
 

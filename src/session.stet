@@ -95,6 +95,7 @@ pub spec fn Session.has_obeyed(
     :bind(channel, peer) => not (before.has_invited(peer, now)
         and before.channels.has_room_for(channel, peer, now))
       or @channels.binds(channel, peer, now)
+    :dismiss(peers) => every peer in peers { @invitation_for(peer) is none }
     :move(_) | :report => true
   }
 }
@@ -228,6 +229,10 @@ fn Session.obey(edit self, command: Command, now: MonotonicTime) -> Reply {
     }
     :move(_) => {}  // The path is already the sender's.
     :report => return :report(@traffic)
+    :dismiss(peers) => {
+      for peer in peers { @invitations.end(peer) }
+      @channels.end(peers, now)
+    }
   }
 
   :done

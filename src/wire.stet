@@ -38,6 +38,7 @@ pub type Command =
   | bind(Channel, Endpoint)
   | move(Cookie)
   | report
+  | dismiss(List<Endpoint>)
 
 // A datagram that arrived at the main port. A request's signature hasn't been checked.
 pub type Message =
@@ -130,6 +131,7 @@ fn read_request(edit fields: Cursor) -> Message {
     0x14 => :request(header, :bind(read_channel(edit fields), read_endpoint(edit fields)))
     0x15 => :request(header, :move(read_cookie(edit fields)))
     0x16 => :request(header, :report)
+    0x17 => :request(header, :dismiss(read_peers(edit fields)))
     else => fail Malformed {}
   }
 }

@@ -60,15 +60,20 @@ spec fn is_request(signed: [u8], header: Header, command: Command) -> Bool {
   match command {
     :renew => has_header(signed, 0x11, header)
     :release => has_header(signed, 0x12, header)
-    :invite(peers) => has_header(signed, 0x13, header)
-      and signed.size > 11
-      and signed[11] == peers.size
-      and every i, peer in peers { has_endpoint(signed, 12 + 18 * i, peer) }
+    :invite(peers) => has_header(signed, 0x13, header) and has_peers(signed, peers)
     :bind(channel, peer) => has_header(signed, 0x14, header)
       and signed.be16(11) == u16(channel)
       and has_endpoint(signed, 13, peer)
     :move(cookie) =>
       has_header(signed, 0x15, header) and signed.size >= 35 and signed[11..35] == cookie[..]
     :report => has_header(signed, 0x16, header)
+    :dismiss(peers) => has_header(signed, 0x17, header) and has_peers(signed, peers)
   }
+}
+
+// The request's body is a count, and then these peers.
+spec fn has_peers(signed: [u8], peers: [Endpoint]) -> Bool {
+  signed.size > 11
+    and signed[11] == peers.size
+    and every i, peer in peers { has_endpoint(signed, 12 + 18 * i, peer) }
 }
