@@ -29,7 +29,13 @@ table Plan | file: Str      | rate: Int? {
   blocked  | "ann blocked"  | none
 }
 
-type Wish = renew | release | invite(Friend) | bind(Number, Friend) | move(cookie_from: Place)
+type Wish =
+  | renew
+  | release
+  | invite(Friend)
+  | bind(Number, Friend)
+  | move(cookie_from: Place)
+  | dismiss(Friend, Friend)
 
 type Event =
   | wait(Pause, renews_first: Bool)
@@ -60,6 +66,9 @@ fn Number.channel(self) -> u16 {
 
 data SentCookie { bytes: List<u8>, place: Place, at: MonotonicTime }
 data Request { bytes: List<u8>, number: u64, ask: Ask }
+
+// When a request about a peer was carried out. Its number orders those of the same moment.
+data Deed { peer: Endpoint, at: MonotonicTime, number: u64 }
 
 // An allowance, in thousandths of a byte. Unlike the relay's, it's topped up whenever time passes.
 data Meter { rate: Int? = none, left: Int = 0, refusals: Int = 0 }
@@ -95,8 +104,9 @@ type World {
   accepted: List<u64> = [],
   challenged: List<u64> = [],
   cookies: List<SentCookie> = [],
-  invited: List<(Endpoint, MonotonicTime)> = [],
-  bound: List<(u16, Endpoint, MonotonicTime)> = [],
+  invited: List<Deed> = [],
+  bound: List<(u16, Deed)> = [],
+  dismissed: List<Deed> = [],
   heard: Set<Friend> = Set(),
   sending: Meter = Meter {},
   receiving: Meter = Meter {},
@@ -128,13 +138,20 @@ fn allocate(edit relay: Relay, cookie: [u8], now: MonotonicTime) -> Answer {
   read_reply(device_key("ann"), request, reply)
 }
 
-fn World.is_invited(self, peer: Endpoint) -> Bool {
-  @now < @ends and @invited.any(((who, at)) => who == peer and @now - at < 5m)
+// An invitation or a binding ends when its time is up, or at its peer's next dismissal.
+fn World.end_of(self, deed: Deed, lifetime: Duration) -> MonotonicTime {
+  next = @dismissed.first_where(later => later.peer == deed.peer and later.number > deed.number)
+  if next is some(dismissal) { min(dismissal.at, deed.at + lifetime) } else { deed.at + lifetime }
 }
 
-// The bindings that were made or renewed within this long.
-fn World.bindings(self, within: Duration) -> List<(u16, Endpoint)> {
-  @bound.filter(((_, _, at)) => @now - at < within).map(((channel, peer, _)) => (channel, peer))
+fn World.is_invited(self, peer: Endpoint) -> Bool {
+  @now < @ends and @invited.any(deed => deed.peer == peer and @now < @end_of(deed, 5m))
+}
+
+// The bindings that haven't ended, or ended less than `rest` ago.
+fn World.bindings(self, rest: Duration = 0s) -> List<(u16, Endpoint)> {
+  held = @bound.filter(((_, deed)) => @now < @end_of(deed, 10m) + rest)
+  held.map(((channel, deed)) => (channel, deed.peer))
 }
 
 fn World.write(edit self, wish: Wish) -> Request {
@@ -145,6 +162,7 @@ fn World.write(edit self, wish: Wish) -> Request {
     :bind(number, friend) => :bind(number.channel(), friend.endpoint())
     :move(place) =>
       :move(@cookies.last_where(sent => sent.place == place)?.bytes else copy no_cookie[..])
+    :dismiss(first, second) => :dismiss([first.endpoint(), second.endpoint()])
   }
 
   bytes = @caller.request(ask)
@@ -176,23 +194,26 @@ fn World.deliver(edit self, request: Request, from: Place) {
   } else {
     @accepted.push(request.number)
     @path = from
-    expect answer == @carry_out(request.ask)
+    expect answer == @carry_out(request.ask, request.number)
   }
 }
 
-fn World.carry_out(edit self, ask: Ask) -> Answer {
+fn World.carry_out(edit self, ask: Ask, number: u64) -> Answer {
   match ask {
     :renew => @ends = @now + 10m
     :release => @ends = @now
-    :invite(peers) => for peer in peers { @invited.push((peer, @now)) }
+    :invite(peers) => for peer in peers { @invited.push(Deed { peer, at: @now, number }) }
     :bind(channel, peer) => {
       if not @is_invited(peer) { return :refused(5) }
-      if @bindings(10m).any(((c, p)) => c == channel and p != peer) { return :refused(6) }
-      if @bindings(15m).any(((c, p)) => c == channel and p != peer) { return :refused(7) }
-      if @bindings(10m).any(((c, p)) => c != channel and p == peer) { return :refused(8) }
-      @bound.push((channel, peer, @now))
+      if @bindings().any(((c, p)) => c == channel and p != peer) { return :refused(6) }
+      if @bindings(rest: 5m).any(((c, p)) => c == channel and p != peer) { return :refused(7) }
+      if @bindings().any(((c, p)) => c != channel and p == peer) { return :refused(8) }
+      @bound.push((channel, Deed { peer, at: @now, number }))
     }
-    :dismiss(_) => panic("no wish is for this yet")
+    :dismiss(peers) => for peer in peers {
+      @dismissed.push(Deed { peer, at: @now, number })
+      @heard.retain(friend => friend.endpoint() != peer)
+    }
     :move(_) | :report => {}
   }
 
@@ -215,7 +236,7 @@ fn World.friend_sends(edit self, friend: Friend) {
   }
 
   @heard.add(friend)
-  frame = match @bindings(10m).first_where(((_, p)) => p == peer) {
+  frame = match @bindings().first_where(((_, p)) => p == peer) {
     some((channel, _)) => @caller.on_channel(channel, "hi")
     none => @caller.data_from(peer, "hi")
   }
@@ -261,7 +282,7 @@ fn World.play(edit self, event: Event) {
     :friend_sends(friend) => @friend_sends(friend)
     :send_to(friend, from) => @caller_sends(@caller.data_to(friend.endpoint(), "yo"), friend, from)
     :send_on(number, from) => {
-      live = @bindings(10m)
+      live = @bindings()
       friend = Friend.all.first_where(each => live.has((number.channel(), each.endpoint())))
       @caller_sends(@caller.on_channel(number.channel(), "yo"), friend, from)
     }
@@ -320,4 +341,28 @@ test "the relay agrees with the model through a busy call whose rate keeps chang
   }
 
   expect world.sending.refusals > 100 and world.receiving.refusals > 100
+}
+
+test "the relay agrees with the model through a call whose peers come and go" {
+  var world = World(), rng = random.new(each(u64(1), 2, 3))
+  for _ in 0..3000 {
+    friend = Friend.all[rng.below(3)]
+    number = Number.all[rng.below(2)]
+    place = if rng.below(4) == 0 { Place.all[rng.below(3)] } else { world.path }
+    world.play(match rng.below(14) {
+      0 => :wait(Pause.all[rng.below(4)], renews_first: true)
+      1 => :ask(:dismiss(friend, Friend.all[rng.below(3)]), place)
+      2 => :hold_back(if rng.below(2) == 0 { :dismiss(friend, friend) } else { :invite(friend) })
+      3 => :deliver_old(u8(rng.below(4)), place)
+      4 => :roam(place)
+      5 | 6 => :ask(:invite(friend), place)
+      7 | 8 => :ask(:bind(number, friend), place)
+      9 | 10 => :friend_sends(friend)
+      11 => :send_to(friend, place)
+      else => :send_on(number, place)
+    })
+  }
+
+  cut_short = world.bound.count(((_, deed)) => world.end_of(deed, 10m) < deed.at + 10m)
+  expect world.now < world.ends and cut_short > 20
 }
