@@ -13,7 +13,7 @@ import socket
 import struct
 import sys
 
-ALLOCATE, RENEW, RELEASE, INVITE, BIND, MOVE, REPORT = range(0x10, 0x17)
+ALLOCATE, RENEW, RELEASE, INVITE, BIND, MOVE, REPORT, DISMISS = range(0x10, 0x18)
 CHALLENGE, ALLOCATED, DONE, REFUSED, COUNTS = range(0x90, 0x95)
 COUNT_NAMES = """requests packets_to_peers bytes_to_peers packets_from_peers bytes_from_peers
     malformed bad_signature stale_request no_session wrong_address unbound_channel not_invited
@@ -37,6 +37,10 @@ def pack_endpoint(endpoint):
     host, port = endpoint[:2]
     address = ipaddress.ip_address(host if ":" in host else "::ffff:" + host)
     return address.packed + struct.pack(">H", port)
+
+
+def pack_peers(peers):
+    return bytes([len(peers)]) + b"".join(map(pack_endpoint, peers))
 
 
 def unpack_endpoint(data):
@@ -103,7 +107,10 @@ class Device:
             self._exchange(self.key, MOVE, self._next_header, contents)
 
     def invite(self, *peers):
-        self.ask(INVITE, bytes([len(peers)]) + b"".join(map(pack_endpoint, peers)))
+        self.ask(INVITE, pack_peers(peers))
+
+    def dismiss(self, *peers):
+        self.ask(DISMISS, pack_peers(peers))
 
     def bind(self, channel, peer):
         self.ask(BIND, struct.pack(">H", channel) + pack_endpoint(peer))

@@ -159,6 +159,35 @@ def check_full_house():
     assert sum(line.startswith("info: usage ") for line in log) == 500, log
 
 
+def check_dismissals():
+    """The longest list is dismissed from a session that has all 256 channels, while a call goes on."""
+    with running_relay(1) as (_, log):
+        ann, friend, leaver = join("ann"), open_peer(), open_peer()
+        ann.invite(friend.getsockname())
+        ann.bind(0x7FFF, friend.getsockname())
+        gone = [("192.0.2.1", n) for n in range(254)] + [leaver.getsockname()]
+        for n, endpoint in enumerate(gone):
+            ann.dismiss(*gone[:n])
+            ann.invite(endpoint)
+            ann.bind(0x4000 + n, endpoint)
+        leaver.sendto(b"bye", ann.address)
+        assert ann.receive() == (0x4000 + 254, b"bye")
+
+        ann.change_network()
+        ann.dismiss(*gone)
+        leaver.sendto(b"still here", ann.address)
+        friend.sendto(b"hello", ann.address)
+        assert ann.receive() == (0x7FFF, b"hello")
+        ann.send(0x4000 + 254, b"anyone?")
+
+        ann.invite(leaver.getsockname())
+        assert refusal_of(lambda: ann.bind(0x5000, leaver.getsockname())) == 9
+        ann.bind(0x4000 + 254, leaver.getsockname())
+        leaver.sendto(b"back", ann.address)
+        assert ann.receive() == (0x4000 + 254, b"back")
+    assert log[-1].endswith("dropped_unbound_channel=1 dropped_not_invited=1"), log
+
+
 def write_limits(text):
     """Replaces the file, as an editor does."""
     with open("limits.new", "w") as file:
@@ -220,5 +249,6 @@ check_named_host()
 check_forbidden_peers()
 check_sizes()
 check_full_house()
+check_dismissals()
 check_reloads()
 check_bulk_traffic()
