@@ -26,13 +26,34 @@ pub spec fn Channels.binds(self, channel: Channel, peer: Endpoint, now: Monotoni
 }
 
 // Each number that's in use or resting still belongs to its peer, and its rest isn't brought
-// forward.
-pub spec fn Channels.keeps_numbers_of(self, before: Channels, now: MonotonicTime) -> Bool {
+// forward, except that a dismissed peer's may start now.
+pub spec fn Channels.keeps_numbers_of(
+  self,
+  before: Channels,
+  dismissed: [Endpoint],
+  now: MonotonicTime,
+) -> Bool {
   every channel, was in before.by_number {
     if now < was.expires + 5m {
       @by_number.get(channel) is some(kept)
         and kept.peer == was.peer
-        and kept.expires >= min(was.expires, now + 10m)
+        and kept.expires >= min(was.expires, if dismissed.has(was.peer) { now } else { now + 10m })
+    }
+  }
+}
+
+// These peers' live bindings expire now, and all the others are as they were.
+pub spec fn Channels.has_ended(
+  self,
+  peers: [Endpoint],
+  before: Channels,
+  now: MonotonicTime,
+) -> Bool {
+  every channel: Channel {
+    if before.by_number.get(channel) is some(was) and peers.has(was.peer) and now < was.expires {
+      @by_number.get(channel) == Binding { peer: was.peer, expires: now }
+    } else {
+      @by_number.get(channel) == before.by_number.get(channel)
     }
   }
 }
@@ -74,7 +95,7 @@ pub fn Channels.channel_of(self, peer: Endpoint, now: MonotonicTime) -> Channel?
 // Binds a number to a peer, or renews that binding.
 pub fn Channels.bind(edit self, channel: Channel, peer: Endpoint, now: MonotonicTime)
     fails Refusal {
-  claim @keeps_numbers_of(old self, now)
+  claim @keeps_numbers_of(old self, [], now)
   claim if (old self).has_room_for(channel, peer, now) { succeeds }
   claim if succeeds {
     @by_number.get(channel) == Binding { peer, expires: now + 10m }
@@ -96,6 +117,8 @@ pub fn Channels.bind(edit self, channel: Channel, peer: Endpoint, now: Monotonic
 // Ends these peers' bindings. One that has already ended keeps its time, or its number would have
 // to rest again.
 pub fn Channels.end(edit self, peers: [Endpoint], now: MonotonicTime) {
+  claim @has_ended(peers, old self, now)
+
   listed = Set.of(peers)
   for _, edit binding in @by_number {
     if listed.has(binding.peer) { binding.expires = min(binding.expires, now) }

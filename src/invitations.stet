@@ -23,10 +23,17 @@ pub spec fn Invitations.expiry_of(self, peer: Endpoint) -> MonotonicTime? {
 pub spec fn Invitations.heard_from(self, peer: Endpoint) -> net.Peer? { @by_peer.get(peer)?.route }
 
 // Nobody new has been heard. A peer stays heard while it's invited, but has to speak again if it's
-// invited after a gap.
-pub spec fn Invitations.hears_nobody_new(self, before: Invitations, now: MonotonicTime) -> Bool {
+// invited after a gap or a dismissal.
+pub spec fn Invitations.hears_nobody_new(
+  self,
+  before: Invitations,
+  dismissed: [Endpoint],
+  now: MonotonicTime,
+) -> Bool {
   every peer: Endpoint {
-    if before.expiry_of(peer) is some(expiry) and now < expiry {
+    if dismissed.has(peer) {
+      @heard_from(peer) is none
+    } else if before.expiry_of(peer) is some(expiry) and now < expiry {
       @heard_from(peer) == before.heard_from(peer)
     } else {
       @heard_from(peer) is none or @by_peer.get(peer) == before.by_peer.get(peer)
@@ -65,7 +72,7 @@ pub fn Invitations.invite(edit self, peers: [Endpoint], now: MonotonicTime) -> B
     if (old self).expiry_of(peer) is some(expiry) and now < expiry { @expiry_of(peer) is not none }
   }
 
-  claim @hears_nobody_new(old self, now)
+  claim @hears_nobody_new(old self, [], now)
 
   var updated = @by_peer.filter((_, invitation) => now < invitation.expires)
   for done, peer in peers {
@@ -94,6 +101,14 @@ pub fn Invitations.end(edit self, peer: Endpoint) {
   }
 
   @by_peer.swap_remove(peer)
+}
+
+pub fn Invitations.end_all(edit self, peers: [Endpoint]) {
+  claim every peer: Endpoint {
+    @by_peer.get(peer) == if peers.has(peer) { none } else { (old @by_peer).get(peer) }
+  }
+
+  for peer in peers { @end(peer) }
 }
 
 pub fn Invitations.note_packet_from(edit self, sender: net.Peer) {

@@ -167,12 +167,26 @@ pub fn Relay.from_caller(edit self, sender: net.Peer, datagram: [u8], now: Monot
       and after.has_obeyed(command, before, now)
   }
 
+  // Whoever sends a dismiss, and whatever comes of it, no other call or peer is disturbed.
+  claim if wire.parse(datagram) is some(:request(header, :dismiss(peers))) {
+    every slot in 0..@addresses.count {
+      every peer: Endpoint {
+        (header.port == @addresses.first_port + slot and peers.has(peer))
+          or @treats_as_before(slot, peer, old self)
+      }
+    }
+  }
+
   // Neither an address nor a channel number has its rest cut short.
   claim every slot in 0..@addresses.count {
     if (old self).session_at(slot) is some(before) and now < before.expires + 5m {
       @session_at(slot) is some(after)
         and after.expires >= min(before.expires, now)
-        and after.channels.keeps_numbers_of(before.channels, now)
+        and after.channels.keeps_numbers_of(
+          before.channels,
+          (old self).dismissed_at(slot, sender, datagram, now),
+          now,
+        )
     }
   }
 
@@ -217,7 +231,11 @@ pub fn Relay.from_caller(edit self, sender: net.Peer, datagram: [u8], now: Monot
         or @is_bystander(slot, old self, now)
         or ((old self).session_at(slot) is some(before)
           and after.key == before.key
-          and after.invitations.hears_nobody_new(before.invitations, now))
+          and after.invitations.hears_nobody_new(
+            before.invitations,
+            (old self).dismissed_at(slot, sender, datagram, now),
+            now,
+          ))
     }
   }
 

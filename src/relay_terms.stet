@@ -68,6 +68,41 @@ spec fn Relay.is_stale_request(self, datagram: [u8]) -> Bool {
     and header.number <= session.last_number
 }
 
+// The peers that the datagram dismisses from this slot's session.
+spec fn Relay.dismissed_at(
+  self,
+  slot: Int,
+  sender: net.Peer,
+  datagram: [u8],
+  now: MonotonicTime,
+) -> [Endpoint] {
+  if wire.parse(datagram) is some(:request(header, command))
+      and header.port == @addresses.first_port + slot
+      and @session_at(slot) is some(session)
+      and session.key.has_signed(datagram)
+      and not @is_own(sender) {
+    session.dismissed_by(sender, header.number, command, now)
+  } else {
+    []
+  }
+}
+
+// The slot's session has the same path and lifetime, and the same invitation and channels for this
+// peer.
+spec fn Relay.treats_as_before(self, slot: Int, peer: Endpoint, before: Relay) -> Bool {
+  match (@session_at(slot), before.session_at(slot)) {
+    (some(new), some(was)) => new.path == was.path
+      and new.expires == was.expires
+      and new.invitation_for(peer) == was.invitation_for(peer)
+      and every channel: wire.Channel {
+        every at: MonotonicTime {
+          new.channels.binds(channel, peer, at) == was.channels.binds(channel, peer, at)
+        }
+      }
+    (new, was) => new is none and was is none
+  }
+}
+
 // A packet is passed on exactly when its sender is invited and isn't forbidden, and it fits
 // both a datagram and the device's budget. It then goes whole to the session's confirmed address,
 // behind a header that names that peer and the session's port. Otherwise nothing is sent to

@@ -78,6 +78,36 @@ pub spec fn Session.is_name_of(self, name: PeerName, peer: Endpoint, now: Monoto
   }
 }
 
+// These peers' invitations and bindings have ended. No other's has changed, and nor has the
+// session's lifetime.
+pub spec fn Session.has_dismissed(
+  self,
+  peers: [Endpoint],
+  before: Session,
+  now: MonotonicTime,
+) -> Bool {
+  @expires == before.expires
+    and @channels.has_ended(peers, before.channels, now)
+    and every peer: Endpoint {
+      @invitation_for(peer) == if peers.has(peer) { none } else { before.invitation_for(peer) }
+    }
+}
+
+// The peers that a signed request dismisses. It has to be fresh, and from the confirmed address.
+pub spec fn Session.dismissed_by(
+  self,
+  sender: net.Peer,
+  number: u64,
+  command: Command,
+  now: MonotonicTime,
+) -> [Endpoint] {
+  if command is :dismiss(peers) and number > @last_number and now < @expires and sender == @path {
+    peers
+  } else {
+    []
+  }
+}
+
 // The command has had its effect, or it was one that a full table or a clash may refuse.
 pub spec fn Session.has_obeyed(
   self,
@@ -95,7 +125,7 @@ pub spec fn Session.has_obeyed(
     :bind(channel, peer) => not (before.has_invited(peer, now)
         and before.channels.has_room_for(channel, peer, now))
       or @channels.binds(channel, peer, now)
-    :dismiss(peers) => every peer in peers { @invitation_for(peer) is none }
+    :dismiss(peers) => @has_dismissed(peers, before, now)
     :move(_) | :report => true
   }
 }
@@ -181,8 +211,19 @@ pub fn Session.handle(
   }
 
   claim command is :renew | :release or @expires == old @expires
-  claim command is :invite(_) or identical(@invitations, old @invitations)
-  claim command is :bind(_, _) or identical(@channels, old @channels)
+  claim command is :invite(_) | :dismiss(_) or identical(@invitations, old @invitations)
+  claim command is :bind(_, _) | :dismiss(_) or identical(@channels, old @channels)
+
+  // A dismiss is refused only if the session has ended, and `done` means that it took effect.
+  claim if command is :dismiss(peers) {
+    match result {
+      some(:done) => @has_dismissed(peers, old self, now)
+      some(:refused(refusal)) => refusal is :session_ended and now >= old @expires
+      some(:challenge(_)) | none =>
+        identical(self, Session { ..old self, last_number: @last_number })
+      else => false
+    }
+  }
 
   // Nothing brings an ended session back, and nobody else's address can command a live one.
   claim if now >= old @expires { identical(self, old self) }
@@ -191,9 +232,10 @@ pub fn Session.handle(
   }
 
   claim @origin == old @origin and @key == old @key and @expires >= min(old @expires, now)
-  claim @channels.keeps_numbers_of(old @channels, now)
 
-  claim @invitations.hears_nobody_new(old @invitations, now)
+  spec dismissed = (old self).dismissed_by(sender, number, command, now)
+  claim @channels.keeps_numbers_of(old @channels, dismissed, now)
+  claim @invitations.hears_nobody_new(old @invitations, dismissed, now)
 
   // Only `invite` invites anybody.
   claim every peer: Endpoint {
@@ -230,7 +272,7 @@ fn Session.obey(edit self, command: Command, now: MonotonicTime) -> Reply {
     :move(_) => {}  // The path is already the sender's.
     :report => return :report(@traffic)
     :dismiss(peers) => {
-      for peer in peers { @invitations.end(peer) }
+      @invitations.end_all(peers)
       @channels.end(peers, now)
     }
   }
