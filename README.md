@@ -1,8 +1,9 @@
 # Roaming Datagram Relay
 A UDP relay for voice apps whose devices can't reach each other directly. A device gets a temporary
 relay address, invites the peers that may use it, and binds channel numbers that cut each packet's
-header to 4 bytes. When the device changes networks, the relay challenges the new address and then
-follows it. PROTOCOL.md describes the datagrams, and demo/device.py is a small client.
+header to 4 bytes. It can dismiss a peer that has left the call. When the device changes networks, the
+relay challenges the new address and then follows it. PROTOCOL.md describes the datagrams, and
+demo/device.py is a small client.
 
 ## Running it
 
@@ -122,9 +123,17 @@ These hold for every datagram and every state of the relay. The numbers are thos
 
 **Channels and addresses (5, 6, 8)**
 - A channel carries only its own peer's packets. Its number isn't bound to another peer, and a relay
-  address isn't given to another session, until 5 minutes after it has expired.
+  address isn't given to another session, until 5 minutes after it has expired or been ended.
 - A new session lasts 10 minutes, and inherits no invitation, channel or count. When it starts, no
   session is left with an invitation for its address.
+
+**Dismissing a peer (13, 14)**
+- A signed, fresh `dismiss` from a live session's confirmed address gets `done`. Each peer that it lists
+  then has no invitation and no live channel, and no longer counts as having spoken. So by the rules
+  above, no packet that's read later passes between it and that session until a later `invite` lists it.
+- Those peers' numbers rest from then. One that was already resting keeps its time.
+- Whatever comes of a `dismiss`, it changes no other peer's invitation or channel, no other session, no
+  allowance, and neither the session's address nor its lifetime. It's counted like any other request.
 
 **Reports (7)**
 - Each decision about a datagram is sent as it was decided, from the right socket, and recorded once.
@@ -132,10 +141,11 @@ These hold for every datagram and every state of the relay. The numbers are thos
   the datagram was for, and to no other. A packet between two callers counts once for each.
 - The number of sessions that's given to the log is the number that are live.
 
-**Limits and usage (10, 11, 12)**
+**Limits and usage (10, 11, 12, 15)**
 - Each packet that's carried for a device with a rate is charged its payload plus 40 bytes, to that
   device's allowance for that direction. No other datagram changes any allowance, except one whose
-  send then fails.
+  send then fails. A packet between two callers is charged to its sender first, and nothing is given
+  back if the receiver turns it down.
 - While its rate stays the same, an allowance pays at most T + 1 seconds' worth in any T seconds.
 - A reload gives every device the limit that was read for it. An allowance keeps what it has, cut down
   to the new size, and a new one is full. Forgetting an idle device changes neither its limit nor
@@ -153,8 +163,8 @@ nor can a datagram's bytes or its source.
   sender, its slot and the time, is only tested, as is opening the right socket for each slot.
 - The bound of T + 1 seconds is proved for any series of charges to one allowance, and each of the
   relay's steps is proved to charge as it should, but no single claim covers a whole run.
-- Limits and blocks apply when a packet is read. One that's already waiting for a full socket can
-  still leave up to 5 milliseconds later.
+- Limits, blocks and dismissals apply when a packet is read. One that's already waiting for a full
+  socket can still leave up to 5 milliseconds later.
 - They show that tags are checked, and not that HMAC can't be forged or that the system's random
   bytes can't be guessed. They believe a datagram's source address.
 - A few assumptions are checked as the relay runs, and it would stop if one failed: that the clock
@@ -165,7 +175,8 @@ nor can a datagram's bytes or its source.
 - That a well-formed request is parsed and a malformed one is refused, and the bytes of signed replies.
 - That a cookie stays good for all of its 10 seconds, that a valid `allocate` gets an address, and the
   limit of 32 addresses for a device.
-- `invite` and `bind` at the edge of their quotas, and which code a refusal has.
+- `invite` and `bind` at the edge of their quotas, as when a `dismiss` has just made room, and which
+  code a refusal has.
 - Which reason a drop is given, the order of a report's counts, and the log's text.
 - How `--allow-peers` is read, that the relay's other hosts are forbidden, and that no peer is
   forbidden beyond PROTOCOL.md's rule.
@@ -189,7 +200,7 @@ every address in use.
   aim its own traffic at a stranger, though the relay sends no more than the device sends it.
 - An `invite` that arrives after an address has been given out again admits its new holder, even on
   the last one's channel, since the relay can't tell it from a renewal. That includes one that was
-  delayed on its way. So stop renewing an invitation when its call ends.
+  delayed on its way. So dismiss a peer, or stop renewing its invitation, when its call ends.
 - The relay can only tell that a `move` is late once a later request has arrived, since data has no
   number. Until then the move is carried out, and the device's next `renew` puts it right.
 - It doesn't know an address that the machine gains after the start, or another relay's. A device
