@@ -83,11 +83,13 @@ plus 40 bytes. PROTOCOL.md has the details.
 
 ## What's proved
 These hold for every datagram and every state of the relay. The numbers are those of NOTES.md's rules.
+A session's request is *fresh* if its number is higher than any that the session has accepted, and no
+lower than any that it has challenged.
 
 **Who gets through (1, 2, 9)**
-- Nothing is carried to or from a forbidden peer. Unless the host that callers are given is inner,
-  that covers all of PROTOCOL.md's inner hosts and that host's other ports, apart from the hosts that
-  are allowed. A relay address or an allowed host is never forbidden.
+- Nothing is carried to or from a forbidden peer. If callers are given a public host, that covers its
+  other ports, and all the loopback, private and other inner hosts that PROTOCOL.md lists. But a relay
+  address or an allowed host is never forbidden.
 - A peer's packet is passed on exactly when that peer is invited and the session is live, unless it's
   too large, has no source, forges a relay address, is from a forbidden peer or is over the device's
   limit. It goes whole to the session's confirmed address, behind the exact header for that peer and
@@ -103,10 +105,9 @@ These hold for every datagram and every state of the relay. The numbers are thos
   session and no key. That says nothing of timing.
 
 **Requests and moves (3, 4)**
-- A request that's wrongly signed gets no reply, and changes nothing but the counts of drops. The
-  same goes for a session's request that was already accepted, or is older than one that was accepted
-  or challenged. So a delayed one can't move a session back once a later one has arrived, from any
-  address. A repeated `allocate` may be answered, but it moves no session.
+- A request that's wrongly signed, or isn't fresh, gets no reply and changes nothing but the counts of
+  drops. So a delayed one can't move a session back once a later one has arrived, from any address.
+  A repeated `allocate` may be answered, but it moves no session.
 - A session starts at, or moves to, only an address that has just returned its cookie, and never a
   relay address, under any host that the relay knows as its own. A move also needs the session's
   signature. No request changes another session, except to end its invitation for an address that
@@ -115,17 +116,23 @@ These hold for every datagram and every state of the relay. The numbers are thos
   soon as it's issued, and never 10 seconds or more after that. The key for that tag comes from 32
   random bytes that are drawn at the start.
 - A signed, fresh request to a live session is answered if it comes from the confirmed address, or
-  is a `move` with a good cookie. `renew`, `release` and `move` then take effect, and so do `invite`
-  and `bind` when they're clear of the quotas and of other bindings. Invitations that haven't
-  expired can always be renewed. No session has more than 64 invitations or 256 channels.
-- Each field that the parser returns comes from where PROTOCOL.md puts it, and in a request, from
-  bytes that the tag covers. Keys and tags follow PROTOCOL.md's formulas.
+  is a `move` with a good cookie. `renew`, `release` and `move` then take effect. So does `invite` if
+  there's room, and `bind` if there's room, the peer is invited and no other binding clashes. That old
+  invitations and channels give up their room is only tested.
+- Invitations that haven't expired can always be renewed. No session has more than 64 invitations or
+  256 channels.
+- Each field of a datagram is read from where PROTOCOL.md puts it, and in a request, from bytes that
+  the tag covers.
+- Keys and tags follow PROTOCOL.md's formulas, from the secret as it was read. Reading `RELAY_SECRET`
+  isn't proved, and goes wrong if it isn't UTF-8 (REVIEWS.md), so write it in hex.
 
 **Channels and addresses (5, 6, 8)**
-- A channel carries only its own peer's packets. Its number isn't bound to another peer, and a relay
-  address isn't given to another session, until 5 minutes after it has expired or been ended.
-- A new session lasts 10 minutes, and inherits no invitation, channel or count. When it starts, no
-  session is left with an invitation for its address.
+- A channel carries only the packets of its own peer, which means a host and port, whoever holds them.
+  Its number isn't bound to another peer until 5 minutes after the binding ends.
+- A relay address isn't given to another session until 5 minutes after its session ends.
+- A new session lasts 10 minutes, and inherits no invitation or channel. That its report starts from
+  zero, at an address that was used before, is neither proved nor tested.
+- When a session starts, no session is left with an invitation for its address.
 
 **Dismissing a peer (13, 14)**
 - A signed, fresh `dismiss` from a live session's confirmed address gets `done`. Each peer that it lists
@@ -160,7 +167,8 @@ nor can a datagram's bytes or its source.
 
 ### Where the proofs stop
 - They're about one datagram at a time. The loop that reads the sockets, and gives each datagram its
-  sender, its slot and the time, is only tested, as is opening the right socket for each slot.
+  sender, its relay address and the time, is only tested, as is opening the right socket for each address.
+- They're about one run of the relay. Nothing rests across a restart.
 - The bound of T + 1 seconds is proved for any series of charges to one allowance, and each of the
   relay's steps is proved to charge as it should, but no single claim covers a whole run.
 - Limits, blocks and dismissals apply when a packet is read. One that's already waiting for a full
@@ -168,13 +176,13 @@ nor can a datagram's bytes or its source.
 - They show that tags are checked, and not that HMAC can't be forged or that the system's random
   bytes can't be guessed. They believe a datagram's source address.
 - A few assumptions are checked as the relay runs, and it would stop if one failed: that the clock
-  doesn't go back, a slot exists, a carried packet's slot still has a session when it's recorded,
-  and no count passes 2^63.
+  doesn't go back, each socket belongs to one of its addresses, a carried packet's session is still
+  there when it's counted, and no count passes 2^63.
 
 ## What's only tested
 - That a well-formed request is parsed and a malformed one is refused, and the bytes of signed replies.
-- That a cookie stays good for all of its 10 seconds, that a valid `allocate` gets an address, and the
-  limit of 32 addresses for a device.
+- That a cookie stays good for all of its 10 seconds, that a valid `allocate` gets an address and a
+  repeat gets the same one, and the limit of 32 addresses for a device.
 - `invite` and `bind` at the edge of their quotas, as when a `dismiss` has just made room, and which
   code a refusal has.
 - Which reason a drop is given, the order of a report's counts, and the log's text.
