@@ -1,66 +1,16 @@
 #!/usr/bin/env python3
 """Runs the built relay on real sockets: its options, a call, limits and the largest sizes."""
-import contextlib
 import os
-import random
 import signal
-import socket
 import subprocess
 import sys
 import time
 
 sys.dont_write_bytecode = True
-DEMO = os.path.join(os.path.dirname(os.path.abspath(__file__)), "..", "demo")
-sys.path.insert(0, DEMO)
-from device import RENEW, Device, Refused, device_key
-
-PROGRAM, PORT = os.environ["PROGRAM"], int(os.environ["PORT"])
-RELAY = ("127.0.0.1", PORT)
-SECRET = "a secret for the script"
-ENVIRONMENT = {**os.environ, "RELAY_SECRET": SECRET}
-
-
-@contextlib.contextmanager
-def running_relay(addresses, host="--host 127.0.0.1"):
-    """Yields the process, and a list that holds the log's lines once the relay has stopped."""
-    for _ in range(10):  # Another program may have one of the range's ports.
-        first = random.randrange(10_000, 30_000)
-        options = f"{host} --port {PORT} --first-port {first} --last-port {first + addresses - 1}"
-        relay = subprocess.Popen(
-            [PROGRAM, *options.split()], env=ENVIRONMENT, text=True,
-            stdout=subprocess.PIPE, stderr=subprocess.PIPE,
-        )
-        if relay.stdout.readline().startswith("listening"):
-            break
-        complaint = relay.communicate()[1]
-    else:
-        sys.exit(f"the relay didn't start: {complaint}")
-
-    log = []
-    try:
-        yield relay, log
-    finally:
-        relay.terminate()
-        log.extend(relay.communicate(timeout=10)[1].splitlines())
-    assert relay.returncode == 0, log
-
-
-def join(name):
-    return Device(RELAY, name, device_key(SECRET, name))
-
-
-def open_peer(host="127.0.0.1"):
-    peer = socket.socket(socket.AF_INET, socket.SOCK_DGRAM)
-    peer.bind((host, 0))
-    peer.settimeout(5)
-    return peer
-
-
-def refusal_of(action):
-    try:
-        action()
-    except Refused as refused:
-        return refused.args[0]
+from harness import (
+    DEMO, ENVIRONMENT, PORT, PROGRAM, SECRET, join, open_peer, refusal_of, running_relay, write_limits,
+)
+from device import RENEW
 
 
 def check_options():
@@ -186,13 +136,6 @@ def check_dismissals():
         leaver.sendto(b"back", ann.address)
         assert ann.receive() == (0x4000 + 254, b"back")
     assert log[-1].endswith("dropped_unbound_channel=1 dropped_not_invited=1"), log
-
-
-def write_limits(text):
-    """Replaces the file, as an editor does."""
-    with open("limits.new", "w") as file:
-        file.write(text)
-    os.replace("limits.new", "limits")
 
 
 def check_reloads():
