@@ -2,6 +2,8 @@
 import contextlib
 import os
 import random
+import resource
+import signal
 import socket
 import subprocess
 import sys
@@ -14,6 +16,10 @@ PROGRAM, PORT = os.environ["PROGRAM"], int(os.environ["PORT"])
 RELAY = ("127.0.0.1", PORT)
 SECRET = "a secret for the script"
 ENVIRONMENT = {**os.environ, "RELAY_SECRET": SECRET}
+
+# 500 callers and their peers take about as many files as a process may open by default.
+_, MAX_FILES = resource.getrlimit(resource.RLIMIT_NOFILE)
+resource.setrlimit(resource.RLIMIT_NOFILE, (min(4096, MAX_FILES), MAX_FILES))
 
 
 @contextlib.contextmanager
@@ -41,6 +47,17 @@ def running_relay(addresses, host="--host 127.0.0.1"):
     assert relay.returncode == 0, log
 
 
+@contextlib.contextmanager
+def paused(relay):
+    """All that's sent in the block is waiting for the relay when it resumes."""
+    relay.send_signal(signal.SIGSTOP)
+    os.waitpid(relay.pid, os.WUNTRACED)
+    try:
+        yield
+    finally:
+        relay.send_signal(signal.SIGCONT)
+
+
 def join(name):
     return Device(RELAY, name, device_key(SECRET, name))
 
@@ -50,6 +67,17 @@ def open_peer(host="127.0.0.1"):
     peer.bind((host, 0))
     peer.settimeout(5)
     return peer
+
+
+def join_with_peer(name):
+    """Returns a device, and a plain peer that it has invited."""
+    device, peer = join(name), open_peer()
+    device.invite(peer.getsockname())
+    return device, peer
+
+
+def numbered(number, size=160):
+    return number.to_bytes(4, "big").ljust(size, b"v")
 
 
 def refusal_of(action):
