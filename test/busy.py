@@ -1,10 +1,24 @@
 #!/usr/bin/env python3
 """Keeps the built relay busy. A scene can't, since work takes no time there."""
+import collections
+import contextlib
+import random
+import socket
 import sys
 import time
 
 sys.dont_write_bytecode = True
-from harness import join_with_peer, numbered, paused, running_relay
+from harness import join_with_peer, numbered, open_peer, paused, running_relay
+from device import DONE, RENEW, mac, pack_endpoint
+
+# A system with small buffers would discard any more at the main port, before the relay saw them.
+MAX_MAIN_BACKLOG = 150
+
+
+def send_request(device, kind, body=b""):
+    """Doesn't wait for the reply."""
+    request = (bytes([kind]) + device._next_header() + body).ljust(48, b"\0")
+    device.socket.send(request + mac(device.key, request)[:16])
 
 
 def send_bursts(calls, count):
@@ -40,6 +54,73 @@ def check_bursts_each_second():
     assert " packets_from_peers=40000 " in log[-1] and "dropped" not in log[-1], log[-1]
 
 
+def check_mixed_backlog(seed):
+    """Whatever else is waiting, every kind of datagram that's due is sent once, and in its order."""
+    rng, count = random.Random(seed), 300
+    with running_relay(count) as (relay, log), open_peer() as stranger:
+        calls = [join_with_peer(f"device-{n}") for n in range(count)]
+        send_bursts(calls, 1)
+        expect_bursts(calls, 1)
+        for n, (device, _) in enumerate(calls):
+            device.invite(calls[n ^ 1][0].address)
+
+        due = collections.defaultdict(list)  # by the socket that should get them
+
+        def frame(device, source, payload):
+            return b"\xa0" + device.port + pack_endpoint(source) + payload
+
+        with paused(relay):
+            for device, peer in calls:
+                for n in range(rng.randrange(60)):
+                    payload = numbered(n, rng.choice([4, 160, 1200]))
+                    if rng.random() < 0.2:
+                        stranger.sendto(payload, device.address)
+                    else:
+                        peer.sendto(payload, device.address)
+                        due[device.socket].append(frame(device, peer.getsockname(), payload))
+
+            for n in range(MAX_MAIN_BACKLOG):
+                at, payload = rng.randrange(count), numbered(n)
+                (device, peer), (neighbor, _) = calls[at], calls[at ^ 1]
+                kind = rng.choice(["to_peer", "to_neighbor", "request", "lost", "junk"])
+                if kind == "to_peer":
+                    device.send(peer.getsockname(), payload)
+                    due[peer].append(payload)
+                elif kind == "to_neighbor":
+                    device.send(neighbor.address, payload)
+                    due[neighbor.socket].append(frame(neighbor, device.address, payload))
+                elif kind == "request":
+                    send_request(device, RENEW)
+                    done = bytes([DONE]) + device.port + device.number.to_bytes(8, "big")
+                    due[device.socket].append(done + mac(device.key, done)[:16])
+                elif kind == "lost":
+                    stranger.sendto(b"\x40\x00" + device.port + payload, device.relay)
+                    due[stranger].append(b"\xa1" + device.port)
+                else:
+                    device.socket.send(b"\0")
+
+        for receiver, datagrams in due.items():
+            arrived = read_up_to(receiver, len(datagrams))
+            assert len(arrived) == len(datagrams), f"seed {seed}: {len(arrived)} of {len(datagrams)} came"
+            assert by_stream(arrived) == by_stream(datagrams), seed
+    assert "send_failed" not in log[-1], log[-1]
+
+
+def read_up_to(receiver, count):
+    arrived = []
+    with contextlib.suppress(socket.timeout):
+        while len(arrived) < count:
+            arrived.append(receiver.recv(65536))
+    return arrived
+
+
+def by_stream(datagrams):
+    """Groups a caller's packets by their peer, since only each peer's own have an order."""
+    return sorted(datagrams, key=lambda datagram: datagram[:21] if datagram[0] == 0xA0 else b"")
+
+
 check_backlog(33)
 check_backlog(100)
 check_bursts_each_second()
+for seed in range(3):
+    check_mixed_backlog(seed)
