@@ -4,6 +4,7 @@ import collections
 import contextlib
 import random
 import socket
+import subprocess
 import sys
 import time
 
@@ -119,8 +120,40 @@ def by_stream(datagrams):
     return sorted(datagrams, key=lambda datagram: datagram[:21] if datagram[0] == 0xA0 else b"")
 
 
+FLOOD = """
+import socket, sys, time
+peer, end = socket.socket(fileno=int(sys.argv[1])), time.monotonic() + 8
+while time.monotonic() < end:
+    peer.sendto(bytes(160), ("127.0.0.1", int(sys.argv[2])))
+"""
+
+
+def check_dismissing_a_flood():
+    with running_relay(1):
+        ann, peer = join_with_peer("ann")
+        ann.dismiss(peer.getsockname())
+
+        # A `done` that found no room in her socket would cost 2 seconds.
+        ann.socket.setsockopt(socket.SOL_SOCKET, socket.SO_RCVBUF, 4 << 20)
+        command = [sys.executable, "-c", FLOOD, str(peer.fileno()), str(ann.address[1])]
+        with subprocess.Popen(command, pass_fds=[peer.fileno()]) as flood:
+            late = 0
+            for _ in range(100):
+                ann.invite(peer.getsockname())
+                time.sleep(0.003)
+                ann.dismiss(peer.getsockname())
+                time.sleep(0.05)
+                ann.inbox.clear()
+                ann.ask(RENEW)  # Whatever came after the `done` is then in her inbox.
+                late += bool(ann.inbox)
+            flood.terminate()
+        assert late == 0, f"a packet came after {late} of 100 dismissals"
+        assert ann.report()["packets_from_peers"] > 0
+
+
 check_backlog(33)
 check_backlog(100)
 check_bursts_each_second()
 for seed in range(3):
     check_mixed_backlog(seed)
+check_dismissing_a_flood()
