@@ -10,7 +10,9 @@ import time
 
 sys.dont_write_bytecode = True
 from harness import join_with_peer, numbered, open_peer, paused, running_relay
-from device import DONE, RENEW, mac, pack_endpoint
+from device import (
+    BIND, COUNTS, DISMISS, DONE, INVITE, RELEASE, RENEW, REPORT, mac, pack_endpoint, pack_peers,
+)
 
 # A system with small buffers would discard any more at the main port, before the relay saw them.
 MAX_MAIN_BACKLOG = 150
@@ -151,9 +153,49 @@ def check_dismissing_a_flood():
         assert ann.report()["packets_from_peers"] > 0
 
 
+def check_replies_against_packets(seed):
+    """Each packet that a caller gets agrees with all the replies that she got before it."""
+    rng = random.Random(seed)
+    with running_relay(30) as (relay, _):
+        for n in range(30):
+            ann, peer = join_with_peer(f"device-{n}")
+            source = peer.getsockname()
+            bodies = {
+                INVITE: pack_peers([source]),
+                DISMISS: pack_peers([source]),
+                BIND: b"\x40\x00" + pack_endpoint(source),
+                REPORT: b"",
+            }
+            requests = [*rng.choices(list(bodies), k=rng.randrange(60)), RELEASE]
+            with paused(relay):
+                send_bursts([(ann, peer)], rng.randrange(100))
+                for kind in requests:
+                    send_request(ann, kind, bodies.get(kind, b""))
+
+            is_invited, is_bound, heard = True, False, 0
+            for kind in requests:
+                while not DONE <= (datagram := ann.socket.recv(65536))[0] <= COUNTS:
+                    assert is_invited, f"seed {seed}: a packet came after a dismiss"
+                    assert datagram[0] == (0x40 if is_bound else 0xA0), f"seed {seed}: an old header"
+                    heard += 1
+                if kind == INVITE:
+                    is_invited = True
+                elif kind == DISMISS:
+                    is_invited = is_bound = False
+                elif kind == BIND:
+                    is_bound = is_invited
+                elif kind == REPORT:
+                    assert int.from_bytes(datagram[35:43], "big") == heard, f"seed {seed}: an old count"
+
+            ann.socket.settimeout(0.01)
+            assert read_up_to(ann.socket, 1) == [], f"seed {seed}: a packet came after a release"
+
+
 check_backlog(33)
 check_backlog(100)
 check_bursts_each_second()
 for seed in range(3):
     check_mixed_backlog(seed)
 check_dismissing_a_flood()
+for seed in range(3):
+    check_replies_against_packets(seed)
