@@ -1,9 +1,7 @@
 # Notes
 
 ## Open questions about the spec
-- Should a peer that was dismissed get a new channel even if the session has 256, counting those that are
-  resting? For now that `bind` is refused with code 9, like any other. A dismissed peer's number has to
-  rest (rule 5), so it still counts. The peer can take its old number back, or go without a channel.
+None.
 
 ## Rules that must always hold
 1. I never get a packet from a peer that I haven't invited, or whose invitation has expired.
@@ -25,6 +23,7 @@
 14. Dismissing a peer leaves my other peers' invitations and channels, and every other session, as they
     were.
 15. A packet between two callers costs its sender even if the receiver turns it down.
+16. A packet that the rules let through is never lost just because the relay is busy with other packets.
 
 ## Other rules
 PROTOCOL.md has the lifetimes, quotas and sizes, and README.md has the limits file and the usage lines.
@@ -43,6 +42,8 @@ PROTOCOL.md has the lifetimes, quotas and sizes, and README.md has the limits fi
 - An `invite` counts from when it reaches the relay, which can't tell when it was sent.
 - A dismissed peer's channel number rests for 5 minutes from the `dismiss` that ended its binding.
   Dismissing the peer again doesn't lengthen that.
+- A dismissed peer's number counts toward the 256 while it rests, so a full session refuses that peer a
+  new number with code 9. It can take its old one back.
 - `dismiss` ends a peer's binding even if its invitation has already ended.
 - A request that's challenged overtakes earlier ones too, but doesn't use up its own number.
 - A session that has ended refuses `report` too, so a device asks for that before `release`.
@@ -53,5 +54,6 @@ PROTOCOL.md has the lifetimes, quotas and sizes, and README.md has the limits fi
   arrives just after its rate was raised starts with the old rate's worth.
 - If the sender of a packet between two callers can't afford it, it's dropped as `over_limit`, whatever
   the receiver would have done with it.
+- At a shutdown, the packets that have been read are still sent.
 - A peer has spoken once its packet is charged, even if the send then fails.
 - A device whose packets were all lost to `send_failed` gets no usage line.

@@ -111,16 +111,26 @@ fn Sockets.send(self, sender: net.Peer, action: Action) -> Bool {
 }
 
 // A send that timed out isn't tried again, since it may have gone, and a reply mustn't go twice.
+// A shutdown doesn't cancel one, so a datagram that has been read still leaves.
 fn send_promptly(socket: net.Socket, to: net.Peer, bytes: [u8]) -> Bool {
-  tasks.limit_waits(max_send_wait, () => Udp.reply(socket, to, bytes)) is :sent
+  tasks.uncanceled(max_send_wait, () => Udp.reply(socket, to, bytes)) is :sent
 }
 
+// Each call of `handle` starts a new turn for this task, and its send has to be its only wait.
+//
+// The runtime makes a busy task give way to the others just before any wait but the first of its
+// turn. At a send, their work would use up `max_send_wait`, and a `dismiss` could be answered ahead
+// of a packet that had already been let through. Giving way once for each batch isn't enough,
+// since a turn is limited in time too.
 fn receive_each(socket: net.Socket, handle: fn(net.Peer, [u8])) {
   var datagram = List<u8>()
   loop {
     datagram.clear()
     match Udp.receive(socket, edit datagram, wire.max_datagram_size) {
-      :ok(_, sender) => handle(sender, datagram)
+      :ok(_, sender) => {
+        _ = tasks.sleep(0s)
+        handle(sender, datagram)
+      }
       :refused | :timed_out => {}
       :closed | :canceled | :malformed => return
     }

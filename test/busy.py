@@ -1,5 +1,8 @@
 #!/usr/bin/env python3
-"""Keeps the built relay busy. A scene can't, since work takes no time there."""
+"""Keeps the built relay busy. A scene can't, since work takes no time there.
+
+The machine mustn't be overloaded, since a relay that's paused as it sends drops that packet (README.md).
+"""
 import collections
 import contextlib
 import random
@@ -55,6 +58,16 @@ def check_bursts_each_second():
             expect_bursts(calls, 40)
             time.sleep(max(0, next_burst - time.monotonic()))
     assert " packets_from_peers=40000 " in log[-1] and "dropped" not in log[-1], log[-1]
+
+
+def check_shutdown_with_a_backlog():
+    """Every packet that the relay has read is sent."""
+    with running_relay(200) as (relay, log):
+        calls = [join_with_peer(f"device-{n}") for n in range(200)]
+        with paused(relay):
+            send_bursts(calls, 100)
+        expect_bursts(calls[:1], 1)
+    assert "dropped" not in log[-1], log[-1]
 
 
 def check_mixed_backlog(seed):
@@ -194,6 +207,7 @@ def check_replies_against_packets(seed):
 check_backlog(33)
 check_backlog(100)
 check_bursts_each_second()
+check_shutdown_with_a_backlog()
 for seed in range(3):
     check_mixed_backlog(seed)
 check_dismissing_a_flood()
