@@ -1,7 +1,10 @@
 // These tests run the real main on a simulated network and clock.
 import addr { Endpoint }
+import codec
 import fake_net { Network }
+import sha256
 import sim
+import system
 import tasks
 import server/scenarios {
   checkpoint, kill, reload_config, remove_file, send_sigterm, start, udp_connect_to, udp_listen_at,
@@ -396,6 +399,44 @@ test "the secret is never printed or logged, even when it's refused" {
     ended = scenarios.run_command("--host 127.0.0.1")
     expect ended.exit_code == 2 and ended.stderr.contains("RELAY_SECRET")
     expect not "{ended.stdout}{ended.stderr}".contains(short)
+  })
+}
+
+fn with_secret(bytes: [u8], scene: fn()) {
+  setting = "RELAY_SECRET={system.decode_file_name(bytes)}"
+  scenarios.run(main, autostart: false, settings: [setting], scene)
+}
+
+// Asks for an address, with the key that PROTOCOL.md derives for ann from that secret.
+fn is_answered_under(given: [u8]) -> Bool {
+  key = sha256.hmac_bytes(sha256.sha256(given), "deviceann")
+  exchange("ann", key, signed(key, 0x10, 0, 1, concat([no_cookie, [3], "ann"]))) is :challenge(_)
+}
+
+fn from_hex(digits: Str) -> List<u8> { codec.from_hex(digits) else panic("it's hex") }
+
+test "only the key from the secret's own bytes is answered, whether or not they're UTF-8" {
+  // The third is how Stet spells the second as text.
+  raw = "9f3ac1e7528bd4f60d71b8a5ee2c9304"
+  secrets = [
+    from_hex(raw),
+    from_hex("ff".repeat(16)),
+    from_hex("f48fbbbf".repeat(16)),
+    from_hex("f48fbbbf".repeat(4)),
+    copy raw.bytes,
+  ]
+
+  given = secrets[each(0..5)]
+  with_secret(given, () => {
+    start_relay()
+    for other in secrets { expect is_answered_under(other) == (other == given) }
+  })
+}
+
+test "a secret of under 16 bytes stops the start, however long it is as text" {
+  short = each("ff".repeat(4), "ff".repeat(15), "f48fbbbf".repeat(3))
+  with_secret(from_hex(short), () => {
+    expect scenarios.run_command("--host 127.0.0.1").exit_code == 2
   })
 }
 

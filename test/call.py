@@ -8,18 +8,20 @@ import time
 
 sys.dont_write_bytecode = True
 from harness import (
-    DEMO, ENVIRONMENT, PORT, PROGRAM, SECRET, join, open_peer, refusal_of, running_relay, write_limits,
+    DEMO, PORT, PROGRAM, RELAY, SECRET, environment, join, open_peer, refusal_of, running_relay,
+    write_limits,
 )
-from device import RENEW
+from device import RENEW, Device
 
 
 def check_options():
     def exit_code(options, secret=SECRET):
-        environment = {**os.environ, "RELAY_SECRET": secret}
         command = [PROGRAM, *options.split()]
-        return subprocess.run(command, env=environment, capture_output=True, timeout=10).returncode
+        return subprocess.run(command, env=environment(secret), capture_output=True, timeout=10).returncode
 
     assert exit_code("--host 127.0.0.1", secret="short") == 2
+    assert exit_code("--host 127.0.0.1", secret=b"\xff" * 4) == 2
+    assert exit_code("--host 127.0.0.1", secret=b"\xff" * 15) == 2
     assert exit_code("--host 0.0.0.0") == 2
     assert exit_code("--host 127.0.0.1 --first-port 9 --last-port 8") == 2
     assert exit_code("--host 127.0.0.1 --port 20001") == 2
@@ -29,10 +31,19 @@ def check_options():
         assert exit_code(f"--host 127.0.0.1 --port {PORT} --first-port {port} --last-port {port}") == 1
 
 
-def check_demo():
-    with running_relay(2):
+RAW_SECRET = bytes.fromhex("9f3ac1e7528bd4f60d71b8a5ee2c9304")
+
+
+def check_raw_secret():
+    key = bytes.fromhex("c51a97af93707b049e7ca61978bb85107cf258938d1d90eb3a741bb79c2a8694")
+    with running_relay(1, secret=RAW_SECRET):
+        Device(RELAY, "ann", key)
+
+
+def check_demo(secret):
+    with running_relay(2, secret=secret):
         command = [sys.executable, os.path.join(DEMO, "device.py"), "127.0.0.1", str(PORT)]
-        printed = subprocess.check_output(command, env=ENVIRONMENT, text=True, timeout=30)
+        printed = subprocess.check_output(command, env=environment(secret), text=True, timeout=30)
     assert "on cellular, ann hears still there?" in printed, printed
 
 
@@ -187,7 +198,9 @@ def check_bulk_traffic():
 
 
 check_options()
-check_demo()
+check_raw_secret()
+check_demo(SECRET)
+check_demo(RAW_SECRET)
 check_named_host()
 check_forbidden_peers()
 check_sizes()

@@ -15,21 +15,24 @@ from device import Device, Refused, device_key
 PROGRAM, PORT = os.environ["PROGRAM"], int(os.environ["PORT"])
 RELAY = ("127.0.0.1", PORT)
 SECRET = "a secret for the script"
-ENVIRONMENT = {**os.environ, "RELAY_SECRET": SECRET}
 
 # 500 callers and their peers take about as many files as a process may open by default.
 _, MAX_FILES = resource.getrlimit(resource.RLIMIT_NOFILE)
 resource.setrlimit(resource.RLIMIT_NOFILE, (min(4096, MAX_FILES), MAX_FILES))
 
 
+def environment(secret):
+    return {**os.environ, "RELAY_SECRET": secret}
+
+
 @contextlib.contextmanager
-def running_relay(addresses, host="--host 127.0.0.1"):
+def running_relay(addresses, host="--host 127.0.0.1", secret=SECRET):
     """Yields the process, and a list that holds the log's lines once the relay has stopped."""
     for _ in range(10):  # Another program may have one of the range's ports.
         first = random.randrange(10_000, 30_000)
         options = f"{host} --port {PORT} --first-port {first} --last-port {first + addresses - 1}"
         relay = subprocess.Popen(
-            [PROGRAM, *options.split()], env=ENVIRONMENT, text=True,
+            [PROGRAM, *options.split()], env=environment(secret), text=True,
             stdout=subprocess.PIPE, stderr=subprocess.PIPE,
         )
         if relay.stdout.readline().startswith("listening"):
