@@ -24,6 +24,7 @@ None.
     were.
 15. A packet between two callers costs its sender even if the receiver turns it down.
 16. A packet that the rules let through is never lost just because the relay is busy with other packets.
+17. Every device's key follows the protocol's formula, from the very bytes of the operator's secret.
 
 ## Other rules
 PROTOCOL.md has the lifetimes, quotas and sizes, and README.md has the limits file and the usage lines.

@@ -23,7 +23,7 @@ The demo makes a call, moves one end of it, and has a stranger try to join in:
 
 | Setting | Default | Meaning |
 |-|-|-|
-| `RELAY_SECRET` | | At least 16 random bytes, from which each device's key is derived |
+| `RELAY_SECRET` | | At least 16 random bytes, from which each device's key is derived. They're used exactly as given, and needn't be text |
 | `--host` | | The address to listen on |
 | `--port` | 7400 | Where devices send their requests and data |
 | `--first-port`, `--last-port` | 20000, 20499 | The relay addresses. Each takes one open file |
@@ -124,7 +124,7 @@ lower than any that it has challenged.
 - Each field of a datagram is read from where PROTOCOL.md puts it, and in a request, from bytes that
   the tag covers.
 - Keys and tags follow PROTOCOL.md's formulas, from the secret as it was read. Reading `RELAY_SECRET`
-  isn't proved, and goes wrong if it isn't UTF-8 (REVIEWS.md), so write it in hex.
+  is only tested.
 
 **Channels and addresses (5, 6, 8)**
 - A channel carries only the packets of its own peer, which means a host and port, whoever holds them.
@@ -191,7 +191,7 @@ nor can a datagram's bytes or its source.
 - How the limits file is read, at the start and on SIGHUP, and that a bad one changes nothing.
 - Which devices get a usage line, the lines' order, and that idle devices are forgotten.
 - That a send is given up after 5 milliseconds.
-- That the secret isn't printed or logged.
+- That the secret is read byte for byte, has to have 16 bytes, and isn't printed or logged (17).
 - Which sources count as the relay's own, beyond the addresses that callers are given. With `--host`
   as `0.0.0.0` or `::`, that's tested only on a simulated machine.
 

@@ -30,7 +30,9 @@ def mac(key, message):
 
 def device_key(secret, name):
     """In a real app the app's server does this, and the device never sees the secret."""
-    return mac(hashlib.sha256(secret.encode()).digest(), b"device" + name.encode())
+    if isinstance(secret, str):
+        secret = secret.encode()
+    return mac(hashlib.sha256(secret).digest(), b"device" + name.encode())
 
 
 def pack_endpoint(endpoint):
@@ -138,7 +140,7 @@ class Device:
 
 
 def main():
-    relay, secret = (sys.argv[1], int(sys.argv[2])), os.environ["RELAY_SECRET"]
+    relay, secret = (sys.argv[1], int(sys.argv[2])), os.environb[b"RELAY_SECRET"]
     ann, bo = (Device(relay, name, device_key(secret, name)) for name in ("ann", "bo"))
     print("ann is at port", ann.address[1], "and bo is at port", bo.address[1])
     for device, other in (ann, bo), (bo, ann):

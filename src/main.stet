@@ -103,9 +103,10 @@ fn only(address: addr.Addr) -> addr.Net {
   addr.Net(address, bits) else panic("an address has that many bits")
 }
 
-fn read_secret() -> settings.Secret {
-  if settings.secret("RELAY_SECRET") is some(secret) and secret.expose().size >= min_secret_size {
-    return secret
+fn read_secret() -> List<u8> {
+  if settings.secret("RELAY_SECRET") is some(secret) {
+    bytes = secret.expose().exact_bytes()  // Its text has escapes for bytes that aren't UTF-8.
+    if bytes.size >= min_secret_size { return bytes }
   }
 
   fail settings.invalid("RELAY_SECRET", "has to be at least {min_secret_size} random bytes")
@@ -150,7 +151,7 @@ fn main() -> u8 {
   _serving = serving.begin()
   opened = Sockets.open(options.host, options.port, addresses)
   Console.line("listening on {options.host} port {options.port}")
-  with Hub = Relay(addresses, secret.expose(), Random.bytes(32), Clock.monotonic()) {
+  with Hub = Relay(addresses, secret, Random.bytes(32), Clock.monotonic()) {
     Hub.set_limits(first_limits, Clock.monotonic())
     was_told_to_stop = tasks.cancel_when(
       () => {
