@@ -1,5 +1,6 @@
 #!/usr/bin/env python3
 """Runs the sample client against the built relay, through a proxy that loses requests."""
+import concurrent.futures
 import select
 import socket
 import sys
@@ -8,14 +9,17 @@ import time
 
 sys.dont_write_bytecode = True
 from harness import RELAY, SECRET, numbered, open_peer, running_relay
-from device import DISMISS, Device, device_key
+from device import ALLOCATE, BIND, DISMISS, DONE, INVITE, MOVE, RELEASE, RENEW, REPORT, Device, device_key
 
 
 class Proxy:
-    """Loses the first `losses` requests of one kind, and notes the time and number of each try."""
+    """Loses the first `losses` requests of one kind, and notes the time and number of each try.
 
-    def __init__(self, kind, losses):
-        self.kind, self.losses, self.tries = kind, losses, []
+    After each loss, it calls `on_loss` in a new thread, with the request and a way to send to the client.
+    """
+
+    def __init__(self, kind, losses, on_loss=None):
+        self.kind, self.losses, self.on_loss, self.tries = kind, losses, on_loss, []
         self.socket, self.upstream = open_peer(), {}
         threading.Thread(target=self.forward, daemon=True).start()
 
@@ -34,6 +38,8 @@ class Proxy:
         if datagram[0] == self.kind:
             self.tries.append((time.monotonic(), int.from_bytes(datagram[3:11], "big")))
             if len(self.tries) <= self.losses:
+                arguments = datagram, lambda noise: self.socket.sendto(noise, client)
+                threading.Thread(target=self.on_loss, args=arguments, daemon=True).start()
                 return
         self.upstream[client].sendto(datagram, RELAY)
 
@@ -73,4 +79,56 @@ def check_lost_dismiss():
         talker.join()
 
 
+# What arrives in place of a lost request's reply, and how many seconds after it.
+STEADILY = [n / 20 for n in range(80)]
+NOISES = {
+    "nothing": (None, []),
+    "packets": (lambda request: b"\xa0" + bytes(180), STEADILY),
+    "one late packet": (lambda request: b"\x40\x00" + bytes(162), [1.5]),
+    "hints": (lambda request: b"\xa1" + request[1:3], STEADILY),
+    "other replies": (lambda request: bytes([DONE]) + bytes(26), STEADILY),
+    "forged replies": (lambda request: bytes([DONE]) + request[1:11] + bytes(16), STEADILY),
+    "empty datagrams": (lambda request: b"", STEADILY),
+}
+
+
+def check_tries(kind, losses, noise):
+    """Makes a call that has every kind of request, and loses the first tries of one kind."""
+    def make_noise(request, send):
+        (make, times), start = NOISES[noise], time.monotonic()
+        for at in times:
+            time.sleep(max(0, start + at - time.monotonic()))
+            send(make(request))
+
+    case, peer = f"kind {kind:#x}, with {noise}", ("192.0.2.1", 5000)
+    proxy = Proxy(kind, losses, make_noise)
+    try:
+        ann = proxy.join(f"{case} {losses}")
+        ann.invite(peer)
+        ann.bind(0x4000, peer)
+        ann.change_network()
+        ann.ask(RENEW)
+        ann.dismiss(peer)
+        ann.report()
+        ann.ask(RELEASE)
+        assert losses < 5 and ann.socket.gettimeout() == 2, case
+        times = [at for at, _ in proxy.tries[:losses + 1]]
+    except TimeoutError:
+        assert losses == len(proxy.tries) == 5, case
+        times = [at for at, _ in proxy.tries] + [time.monotonic()]
+    waits = [later - earlier for earlier, later in zip(times, times[1:])]
+    assert len(waits) == losses and all(1.5 < wait < 2.5 for wait in waits), f"{case}: waited {waits}"
+
+
+def check_every_request():
+    """Each try waits 2 seconds, whatever it's for and whatever arrives, and the fifth is the last."""
+    kinds = ALLOCATE, RENEW, RELEASE, INVITE, BIND, MOVE, REPORT, DISMISS
+    cases = [(kind, 1, noise) for kind in kinds for noise in NOISES]
+    cases += [(DISMISS, losses, noise) for losses in (4, 5) for noise in NOISES]
+    with running_relay(len(cases)), concurrent.futures.ThreadPoolExecutor(len(cases)) as pool:
+        for outcome in [pool.submit(check_tries, *case) for case in cases]:
+            outcome.result()
+
+
 check_lost_dismiss()
+check_every_request()
