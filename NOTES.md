@@ -58,3 +58,5 @@ PROTOCOL.md has the lifetimes, quotas and sizes, and README.md has the limits fi
 - At a shutdown, the packets that have been read are still sent.
 - A peer has spoken once its packet is charged, even if the send then fails.
 - A device whose packets were all lost to `send_failed` gets no usage line.
+- Each try of a request by the sample client waits 2 seconds in all, whatever else arrives, and it gives
+  up after five. It keeps the packets that came meanwhile for `receive`, in order.

@@ -12,12 +12,14 @@ import os
 import socket
 import struct
 import sys
+import time
 
 ALLOCATE, RENEW, RELEASE, INVITE, BIND, MOVE, REPORT, DISMISS = range(0x10, 0x18)
 CHALLENGE, ALLOCATED, DONE, REFUSED, COUNTS = range(0x90, 0x95)
 COUNT_NAMES = """requests packets_to_peers bytes_to_peers packets_from_peers bytes_from_peers
     malformed bad_signature stale_request no_session wrong_address unbound_channel not_invited
     peer_not_heard too_large send_failed peer_forbidden over_limit""".split()
+TIMEOUT = 2  # In seconds, for each try of a request, and for `receive`.
 
 
 class Refused(Exception):
@@ -52,7 +54,7 @@ def unpack_endpoint(data):
 
 def open_socket(relay):
     opened = socket.socket(socket.AF_INET6 if ":" in relay[0] else socket.AF_INET, socket.SOCK_DGRAM)
-    opened.settimeout(2)
+    opened.settimeout(TIMEOUT)
     return opened
 
 
@@ -80,24 +82,37 @@ class Device:
         self.number += 1
         return self.port + struct.pack(">Q", self.number)
 
+    def _read_before(self, deadline):
+        """Returns the next datagram that isn't empty, or None once the deadline has passed."""
+        usual = self.socket.gettimeout()
+        try:
+            while (left := deadline - time.monotonic()) > 0:
+                self.socket.settimeout(left)
+                if datagram := self.socket.recv(65536):
+                    return datagram
+        except socket.timeout:
+            pass
+        finally:
+            self.socket.settimeout(usual)
+        return None
+
     def _exchange(self, key, kind, next_header, body):
         for _ in range(5):
             header = next_header()
             request = (bytes([kind]) + header + body).ljust(48, b"\0")
             self.socket.send(request + mac(key, request)[:16])
-            try:
-                while True:
-                    reply = self.socket.recv(65536)
-                    if not CHALLENGE <= reply[0] <= COUNTS:
-                        self.inbox.append(reply)
-                    elif reply[1:11] == header and hmac.compare_digest(
-                        reply[-16:], mac(key, reply[:-16])[:16]
-                    ):
-                        if reply[0] == REFUSED:
-                            raise Refused(reply[11])
-                        return reply[0], reply[11:-16]
-            except socket.timeout:
-                continue
+
+            # One deadline covers the whole try, or a peer that keeps talking would put off the next.
+            deadline = time.monotonic() + TIMEOUT
+            while reply := self._read_before(deadline):
+                if not CHALLENGE <= reply[0] <= COUNTS:
+                    self.inbox.append(reply)
+                elif reply[1:11] == header and hmac.compare_digest(
+                    reply[-16:], mac(key, reply[:-16])[:16]
+                ):
+                    if reply[0] == REFUSED:
+                        raise Refused(reply[11])
+                    return reply[0], reply[11:-16]
         raise TimeoutError("the relay doesn't answer")
 
     def ask(self, kind, body=b""):
