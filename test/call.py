@@ -1,6 +1,7 @@
 #!/usr/bin/env python3
 """Runs the built relay on real sockets: its options, a call, limits and the largest sizes."""
 import os
+import select
 import signal
 import subprocess
 import sys
@@ -170,6 +171,53 @@ def check_reloads():
         join("bo")
 
 
+def send_sighup(relay):
+    """Returns the line that's logged."""
+    relay.send_signal(signal.SIGHUP)
+    assert select.select([relay.stderr], [], [], 1)[0], "nothing was logged within a second of SIGHUP"
+    return relay.stderr.readline()
+
+
+def is_blocked(name):
+    return {10: True, None: False}[refusal_of(lambda: join(name))]
+
+
+def check_limits_from_stdin():
+    def closed_pipe():
+        reader, writer = os.pipe()
+        os.write(writer, b"mallory blocked")
+        os.close(writer)
+        return open(reader)
+
+    options = "--host 127.0.0.1 --limits /dev/stdin"
+    with running_relay(2, host=options, open_stdin=closed_pipe) as (relay, log):
+        assert is_blocked("mallory")
+        line = send_sighup(relay)
+        assert "reload failed" in line and "isn't a regular file" in line, line
+        assert is_blocked("mallory") and not is_blocked("ann")
+    assert not any("limits reloaded" in line for line in log), log
+
+    write_limits("mallory blocked")
+    with running_relay(2, host=options, open_stdin=lambda: open("limits")) as (relay, _):
+        assert "limits reloaded" in send_sighup(relay)
+        assert is_blocked("mallory") and not is_blocked("ann")
+
+
+def check_limits_become_a_pipe():
+    write_limits("mallory blocked")
+    with running_relay(1, host="--host 127.0.0.1 --limits limits") as (relay, _):
+        os.remove("limits")
+        os.mkfifo("limits")
+        assert "reload failed" in send_sighup(relay)
+        assert is_blocked("mallory")
+
+        write_limits("ann blocked")
+        os.replace("limits", "linked")
+        os.symlink("linked", "limits")
+        assert "limits reloaded" in send_sighup(relay)
+        assert is_blocked("ann") and not is_blocked("mallory")
+
+
 def join_pair(*names):
     first, second = map(join, names)
     first.invite(second.address)
@@ -207,4 +255,6 @@ check_sizes()
 check_full_house()
 check_dismissals()
 check_reloads()
+check_limits_from_stdin()
+check_limits_become_a_pipe()
 check_bulk_traffic()
