@@ -128,6 +128,21 @@ fn reload_on_sighup(file: cli.File?) {
 }
 
 fn reload_limits(file: cli.File) {
+  // The limits change only to what was read.
+  claim before Hub.set_limits(latest, _) {
+    last io.File.read_all returned contents
+      and last limits.parse(text) returned parsed
+      and text == contents
+      and identical(parsed, latest)
+  }
+
+  // Only a regular file is read. Any other could seem empty, or keep the next reload waiting.
+  claim never uses files except [io.open, io.File.stat, io.File.read_all]
+  claim before io.open(path) { path == file.path() }
+  claim before io.File.read_all(source, _) {
+    any io.File.stat(checked) returned stat { identical(checked, source) and stat.kind is :file }
+  }
+
   latest = read_limits(file) catch problem {
     logging.warn("reload failed, so the old limits stay: {problem}")
     return

@@ -1,8 +1,10 @@
 #!/usr/bin/env python3
 """Runs the built relay on real sockets: its options, a call, limits and the largest sizes."""
+import itertools
 import os
 import select
 import signal
+import socket
 import subprocess
 import sys
 import time
@@ -218,6 +220,40 @@ def check_limits_become_a_pipe():
         assert is_blocked("ann") and not is_blocked("mallory")
 
 
+def check_every_kind_of_file():
+    """Only a regular file changes the limits, and the reload after any other kind still works."""
+    def fed_pipe(path):
+        os.mkfifo(path)
+        held.append(open(os.open(path, os.O_RDWR), "wb", buffering=0))
+        held[-1].write(b"* unlimited\n")
+
+    def unix_socket(path):
+        held.append(socket.socket(socket.AF_UNIX))
+        held[-1].bind(path)
+
+    def link_to(target):
+        return lambda path: os.symlink(target, path)
+
+    held, (_, terminal) = [], os.openpty()
+    makers = [os.mkfifo, fed_pipe, unix_socket, os.mkdir, lambda path: None]
+    makers += map(link_to, ["/dev/null", "/dev/zero", os.ttyname(terminal), "limits"])
+    write_limits("device-0 blocked")
+    with running_relay(20, host="--host 127.0.0.1 --limits limits") as (relay, _):
+        for n, (make, is_linked) in enumerate(itertools.product(makers, [False, True])):
+            os.remove("limits")
+            make(f"odd-{n}" if is_linked else "limits")
+            if is_linked:
+                os.symlink(f"odd-{n}", "limits")
+            line = send_sighup(relay)
+            assert "reload failed" in line and is_blocked(f"device-{n}"), (n, line)
+
+            if os.path.lexists("limits"):
+                os.rename("limits", f"used-{n}")
+            write_limits(f"device-{n + 1} blocked")
+            assert "limits reloaded" in send_sighup(relay), n
+            assert is_blocked(f"device-{n + 1}") and not is_blocked(f"device-{n}"), n
+
+
 def join_pair(*names):
     first, second = map(join, names)
     first.invite(second.address)
@@ -257,4 +293,5 @@ check_dismissals()
 check_reloads()
 check_limits_from_stdin()
 check_limits_become_a_pipe()
+check_every_kind_of_file()
 check_bulk_traffic()
