@@ -25,6 +25,7 @@ None.
 15. A packet between two callers costs its sender even if the receiver turns it down.
 16. A packet that the rules let through is never lost just because the relay is busy with other packets.
 17. Every device's key follows the protocol's formula, from the very bytes of the operator's secret.
+18. A reload changes the limits only to what a regular file holds, and a failed one never stops the next.
 
 ## Other rules
 PROTOCOL.md has the lifetimes, quotas and sizes, and README.md has the limits file and the usage lines.
@@ -51,6 +52,7 @@ PROTOCOL.md has the lifetimes, quotas and sizes, and README.md has the limits fi
 - The log's totals count from the start, and leave out any reason that has had no drops.
 - A line of the limits file may end with CR LF, and spaces and tabs around it are ignored, even before
   a `#`. A comment can't follow a limit. A rate is digits alone, and may have leading zeros.
+- `--limits /dev/stdin` can be reloaded if it's redirected from a regular file. `/dev/null` isn't one.
 - A device has its allowances from when it has a rate, even if it has never had a session. So one that
   arrives just after its rate was raised starts with the old rate's worth.
 - If the sender of a packet between two callers can't afford it, it's dropped as `over_limit`, whatever

@@ -70,8 +70,11 @@ the start with exit code 2.
 
 SIGHUP reads the file again. It takes effect all at once, and the log says `limits reloaded`. If a
 rate has changed, each allowance keeps what it has, cut down to the new size. A bad file changes
-nothing, and the log says why. Finish writing the file first, since an empty one lifts every limit.
-Without `--limits`, SIGHUP does nothing.
+nothing, and the log says why. Without `--limits`, SIGHUP does nothing.
+
+A reload reads only a regular file, or a link to one. For anything else it fails at once, the old limits
+stay, and the log says why. The start may read a pipe, as with `--limits /dev/stdin`. An empty regular
+file lifts every limit, so finish writing the file before SIGHUP.
 
 A rate applies to each direction, over all of a device's sessions, and a packet costs its payload
 plus 40 bytes. PROTOCOL.md has the details.
@@ -148,12 +151,14 @@ lower than any that it has challenged.
   the datagram was for, and to no other. A packet between two callers counts once for each.
 - The number of sessions that's given to the log is the number that are live.
 
-**Limits and usage (10, 11, 12, 15)**
+**Limits and usage (10, 11, 12, 15, 18)**
 - Each packet that's carried for a device with a rate is charged its payload plus 40 bytes, to that
   device's allowance for that direction. No other datagram changes any allowance, except one whose
   send then fails. A packet between two callers is charged to its sender first, and nothing is given
   back if the receiver turns it down.
 - While its rate stays the same, an allowance pays at most T + 1 seconds' worth in any T seconds.
+- A reload reads only a file that it has opened and found to be regular, and changes the limits only
+  to what it parsed from that.
 - A reload gives every device the limit that was read for it. An allowance keeps what it has, cut down
   to the new size, and a new one is full. Forgetting an idle device changes neither its limit nor
   what it has left.
@@ -188,7 +193,8 @@ nor can a datagram's bytes or its source.
 - Which reason a drop is given, the order of a report's counts, and the log's text.
 - How `--allow-peers` is read, that the relay's other hosts are forbidden, and that no peer is
   forbidden beyond PROTOCOL.md's rule.
-- How the limits file is read, at the start and on SIGHUP, and that a bad one changes nothing.
+- How the limits file is parsed, and how it's read at the start. That a good reload takes place, and that
+  one of anything but a regular file fails at once and doesn't stop the next.
 - Which devices get a usage line, the lines' order, and that idle devices are forgotten.
 - That a send is given up after 5 milliseconds.
 - That the secret is read byte for byte, has to have 16 bytes, and isn't printed or logged (17).

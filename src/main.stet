@@ -112,10 +112,25 @@ fn read_secret() -> List<u8> {
   fail settings.invalid("RELAY_SECRET", "has to be at least {min_secret_size} random bytes")
 }
 
+// The start may read a pipe.
 fn read_limits(file: cli.File) -> Limits {
   limits.parse(io.read(file.path())) catch problem {
     fail settings.invalid("--limits", "{problem}")
   }
+}
+
+type NotRegular {}
+
+NotRegular is Shown {
+  fn text(self) -> LogLine { "it isn't a regular file" }
+}
+
+// This asks the open file for its kind, since the name may come to mean another. Opening a pipe
+// doesn't wait.
+fn read_regular_file(file: cli.File) -> List<u8> {
+  opened = io.open(file.path())
+  if opened.stat().kind is not :file { fail NotRegular {} }
+  opened.read_all()
 }
 
 // This doesn't use settings.on_reload, which refuses a file that has become empty.
@@ -143,8 +158,8 @@ fn reload_limits(file: cli.File) {
     any io.File.stat(checked) returned stat { identical(checked, source) and stat.kind is :file }
   }
 
-  latest = read_limits(file) catch problem {
-    logging.warn("reload failed, so the old limits stay: {problem}")
+  latest = limits.parse(read_regular_file(file)) catch problem {
+    logging.warn("reload failed, so the old limits stay: --limits: {problem}")
     return
   }
 
