@@ -38,8 +38,8 @@ or the like, as in the demo, no peer is forbidden.
 
 The relay logs its totals and the reasons for its drops each minute, and when SIGTERM stops it. A
 device can ask for its own session's. It runs on one core, and on a small machine's loopback it
-forwarded about 200,000 voice-sized packets a second in 4 MB of memory. Anybody can raise that
-by 64 KB for each relay address, by sending it a datagram of that size.
+forwarded about 190,000 voice-sized packets a second from one peer, or 140,000 from 500 at once, in 4 MB
+of memory. Anybody can raise that by 64 KB for each relay address, by sending it a datagram of that size.
 
 **Restart on another range of ports.** Addresses don't rest across a restart. A peer, such as a media
 server, may still be sending to a caller's old address, and if its next holder invites that peer, it
@@ -197,13 +197,17 @@ nor can a datagram's bytes or its source.
   one of anything but a regular file fails at once and doesn't stop the next.
 - Which devices get a usage line, the lines' order, and that idle devices are forgotten.
 - That a send is given up after 5 milliseconds.
+- That a busy relay loses no packet that it has read and let through (16), and that none follows the
+  `done` for its peer's `dismiss` (13). Both depend on when Stet's runtime switches tasks, which isn't
+  documented, so run test/busy.py after upgrading Stet.
+- That the sample client repeats a lost request after 2 seconds, whatever else arrives.
 - That the secret is read byte for byte, has to have 16 bytes, and isn't printed or logged (17).
 - Which sources count as the relay's own, beyond the addresses that callers are given. With `--host`
   as `0.0.0.0` or `::`, that's tested only on a simulated machine.
 
 The tests include a model of the protocol on a network that delays, repeats and redirects requests,
-scenes that run the whole relay on a simulated network, and a script that runs the built relay with
-every address in use.
+scenes that run the whole relay on a simulated network, and scripts that run the built relay with
+every address in use, under bursts and floods, and behind a proxy that loses requests.
 
 ## What it doesn't do
 - Data is neither signed nor encrypted. Someone who can forge a caller's or an invited peer's source
@@ -227,7 +231,8 @@ every address in use.
 - A datagram that the system hasn't taken after 5 milliseconds is dropped as `send_failed`. Other
   callers can wait that long behind each one, so 200 a second for a socket that stays full would
   still stall the main port. On an overloaded machine, a packet can also be dropped because the
-  relay was paused just as it went to send, which happened to 2 of 1.2 million in a trial.
+  relay was paused for 5 milliseconds just as it went to send. That happened to 15 of 190,000 in a
+  trial where it was flooded, and shared its core with two busy programs.
 - Someone who can both read and outrun a device's packets can put themselves on its path.
 - Sessions are kept in memory, so a restart ends them. It also refills every allowance.
 - Datagrams that the system discards before the relay reads them, as in a flood, aren't counted.
