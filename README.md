@@ -89,7 +89,7 @@ These hold for every datagram and every state of the relay. The numbers are thos
 A session's request is *fresh* if its number is higher than any that the session has accepted, and no
 lower than any that it has challenged.
 
-**Who gets through (1, 2, 9)**
+**Who gets through (1, 2, 6)**
 - Nothing is carried to or from a forbidden peer. If callers are given a public host, that covers its
   other ports, and all the loopback, private and other inner hosts that PROTOCOL.md lists. But a relay
   address or an allowed host is never forbidden.
@@ -107,7 +107,7 @@ lower than any that it has challenged.
 - What's sent back to someone with neither a signature nor the session's address depends on no
   session and no key. That says nothing of timing.
 
-**Requests and moves (3, 4)**
+**Requests and moves (3, 13)**
 - A request that's wrongly signed, or isn't fresh, gets no reply and changes nothing but the counts of
   drops. So a delayed one can't move a session back once a later one has arrived, from any address.
   A repeated `allocate` may be answered, but it moves no session.
@@ -129,7 +129,7 @@ lower than any that it has challenged.
 - Keys and tags follow PROTOCOL.md's formulas, from the secret as it was read. Reading `RELAY_SECRET`
   is only tested.
 
-**Channels and addresses (5, 6, 8)**
+**Channels and addresses (1, 4, 5)**
 - A channel carries only the packets of its own peer, which means a host and port, whoever holds them.
   Its number isn't bound to another peer until 5 minutes after the binding ends.
 - A relay address isn't given to another session until 5 minutes after its session ends.
@@ -137,7 +137,7 @@ lower than any that it has challenged.
   zero, at an address that was used before, is neither proved nor tested.
 - When a session starts, no session is left with an invitation for its address.
 
-**Dismissing a peer (13, 14)**
+**Dismissing a peer (1, 7)**
 - A signed, fresh `dismiss` from a live session's confirmed address gets `done`. Each peer that it lists
   then has no invitation and no live channel, and no longer counts as having spoken. So by the rules
   above, no packet that's read later passes between it and that session until a later `invite` lists it.
@@ -145,13 +145,13 @@ lower than any that it has challenged.
 - Whatever comes of a `dismiss`, it changes no other peer's invitation or channel, no other session, no
   allowance, and neither the session's address nor its lifetime. It's counted like any other request.
 
-**Reports (7)**
+**Reports (8)**
 - Each decision about a datagram is sent as it was decided, from the right socket, and recorded once.
   It counts as carried only if the system took it. It's added to the totals and to the session that
   the datagram was for, and to no other. A packet between two callers counts once for each.
 - The number of sessions that's given to the log is the number that are live.
 
-**Limits and usage (10, 11, 12, 15, 18)**
+**Limits and usage (8, 9, 10, 11)**
 - Each packet that's carried for a device with a rate is charged its payload plus 40 bytes, to that
   device's allowance for that direction. No other datagram changes any allowance, except one whose
   send then fails. A packet between two callers is charged to its sender first, and nothing is given
@@ -197,11 +197,11 @@ nor can a datagram's bytes or its source.
   one of anything but a regular file fails at once and doesn't stop the next.
 - Which devices get a usage line, the lines' order, and that idle devices are forgotten.
 - That a send is given up after 5 milliseconds.
-- That a busy relay loses no packet that it has read and let through (16), and that none follows the
-  `done` for its peer's `dismiss` (13). Both depend on when Stet's runtime switches tasks, which isn't
+- That a busy relay loses no packet that it has read and let through (12), and that none follows the
+  `done` for its peer's `dismiss` (1). Both depend on when Stet's runtime switches tasks, which isn't
   documented, so run test/busy.py after upgrading Stet.
 - That the sample client repeats a lost request after 2 seconds, whatever else arrives.
-- That the secret is read byte for byte, has to have 16 bytes, and isn't printed or logged (17).
+- That the secret is read byte for byte, has to have 16 bytes, and isn't printed or logged (13).
 - Which sources count as the relay's own, beyond the addresses that callers are given. With `--host`
   as `0.0.0.0` or `::`, that's tested only on a simulated machine.
 

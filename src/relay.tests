@@ -510,7 +510,7 @@ test "a delayed move is ignored once the device has been heard from a newer netw
   expect bench.path_of(ann) == cafe
 }
 
-// This is the limit of rule 4 that README.md admits.
+// This is the limit of rule 3 that README.md admits.
 test "a delayed move is carried out if only data has overtaken it, until the device asks again" {
   var bench = Bench(), ann = bench.join_with_peer("ann")
   bench.move_to(edit ann, cellular())
