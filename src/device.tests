@@ -39,13 +39,58 @@ pub fn read_endpoint(bytes: [u8]) -> Endpoint {
   Endpoint { address: address.unmapped(), port: bytes.be16(16) else panic("no port") }
 }
 
+// A session's report. A test names the counts that it expects, and all the others have to be zero.
+pub data Counts {
+  requests: u64 = 0,
+  packets_to_peers: u64 = 0,
+  bytes_to_peers: u64 = 0,
+  packets_from_peers: u64 = 0,
+  bytes_from_peers: u64 = 0,
+  malformed: u64 = 0,
+  bad_signature: u64 = 0,
+  stale_request: u64 = 0,
+  no_session: u64 = 0,
+  wrong_address: u64 = 0,
+  unbound_channel: u64 = 0,
+  not_invited: u64 = 0,
+  peer_not_heard: u64 = 0,
+  too_large: u64 = 0,
+  send_failed: u64 = 0,
+  peer_forbidden: u64 = 0,
+  over_limit: u64 = 0,
+}
+
+fn read_counts(body: [u8]) -> Counts {
+  expect body.size == 17 * 8
+  counts = body.chunks(8).map(count => count.be64(0) else panic("a short count"))
+  Counts {
+    requests: counts[0],
+    packets_to_peers: counts[1],
+    bytes_to_peers: counts[2],
+    packets_from_peers: counts[3],
+    bytes_from_peers: counts[4],
+    malformed: counts[5],
+    bad_signature: counts[6],
+    stale_request: counts[7],
+    no_session: counts[8],
+    wrong_address: counts[9],
+    unbound_channel: counts[10],
+    not_invited: counts[11],
+    peer_not_heard: counts[12],
+    too_large: counts[13],
+    send_failed: counts[14],
+    peer_forbidden: counts[15],
+    over_limit: counts[16],
+  }
+}
+
 pub type Answer =
   | silence
   | challenge(List<u8>)
   | allocated(Endpoint, salt: List<u8>)
   | done
   | refused(u8)
-  | report(List<u64>)
+  | report(Counts)
 
 // Checks that a reply is signed and belongs to the request, and says what it means.
 pub fn read_reply(key: [u8], request: [u8], reply: [u8]) -> Answer {
@@ -59,7 +104,7 @@ pub fn read_reply(key: [u8], request: [u8], reply: [u8]) -> Answer {
     0x91 => :allocated(read_endpoint(body), copy body[18..])
     0x92 => :done
     0x93 => :refused(body[0])
-    0x94 => :report(body.chunks(8).map(count => count.be64(0) else panic("a short count")))
+    0x94 => :report(read_counts(body))
     else => panic("an unknown kind of reply")
   }
 }

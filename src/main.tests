@@ -11,7 +11,7 @@ import server/scenarios {
   wait, write_bytes, write_file,
 }
 import ./device {
-  Answer, Ask, Caller, allocate_request, device_key, no_cookie, read_reply, secret, signed,
+  Answer, Ask, Caller, Counts, allocate_request, device_key, no_cookie, read_reply, secret, signed,
 }
 import ./usage { Measure }
 
@@ -161,9 +161,9 @@ test "a packet between two callers is in each one's report, as sent and as recei
     expect receive("bo") == bo.data_from(ann.address, "hi")
 
     expect ask("ann", edit ann, :report)
-      == :report([1, 2, 7, 0, 0, 0, 0, 0, 0, 0, 0, 0, 0, 0, 0, 0, 0])
+      == :report(Counts { requests: 1, packets_to_peers: 2, bytes_to_peers: 7 })
     expect ask("bo", edit bo, :report)
-      == :report([1, 0, 0, 1, 2, 0, 0, 0, 0, 0, 0, 1, 0, 0, 0, 0, 0])
+      == :report(Counts { requests: 1, packets_from_peers: 1, bytes_from_peers: 2, not_invited: 1 })
   })
 }
 
@@ -231,7 +231,7 @@ test "a caller of a public relay can't reach a service on the relay's machine" {
     expect send("eve", eve.data_to(service, "query")).is_empty() and receive("service").is_empty()
     peer_sends("stranger", eve, "psst")
     expect ask("eve", edit eve, :report)
-      == :report([1, 0, 0, 0, 0, 0, 0, 0, 0, 0, 0, 1, 0, 0, 0, 3, 0])
+      == :report(Counts { requests: 1, not_invited: 1, peer_forbidden: 3 })
     since = checkpoint()
     wait(1m)
     expect since.was_logged("dropped_not_invited=1 dropped_peer_forbidden=3")
@@ -541,7 +541,7 @@ test "a relay address that can't send holds another caller up for 5 ms at most"
     )
     expect Buffers.delays() == [5ms]
     expect ask("ann", edit ann, :report)
-      == :report([1, 0, 0, 1, 2, 0, 0, 0, 0, 0, 0, 0, 0, 0, 1, 0, 0])
+      == :report(Counts { requests: 1, packets_from_peers: 1, bytes_from_peers: 2, send_failed: 1 })
 
     wait(1s)
     expect send("ann", ann.data_to(friend, "next")).is_empty()

@@ -1,5 +1,5 @@
 import addr { Endpoint }
-import ./device { Answer, Ask, Caller, allocate_request, device_key, no_cookie, read_reply }
+import ./device { Answer, Ask, Caller, Counts, allocate_request, device_key, no_cookie, read_reply }
 
 // A relay, and a clock that the test moves.
 type Bench { relay: Relay, now: MonotonicTime }
@@ -258,7 +258,7 @@ test "an address's next holder doesn't inherit an invitation for it" {
   var (ann, cy) = bench.replace_bo_with_cy()
   expect bench.send_across(cy.data_to(ann.address, "psst")) == :drop(:not_invited)
   expect bench.send_across(ann.on_channel(0x4000, "for bo")) == :drop(:not_invited)
-  expect bench.ask(edit ann, :report) is :report(counts) and counts[11] == 2
+  expect bench.ask(edit ann, :report) is :report(counts) and counts.not_invited == 2
   expect bench.ask(edit ann, :bind(0x4000, cy.address)) == :refused(5)
   expect bench.peer_sends(peer(1), ann) == :to_caller(home(), ann.data_from(peer_address(1), "hi"))
 }
@@ -558,7 +558,7 @@ test "a packet from [::]:0 is dropped and counted, and the call goes on" {
   expect bench.peer_sends(net.fake_sender([0; 16], 0), ann) == :drop(:not_invited)
   expect bench.path_of(ann) == home()
   expect bench.ask(edit ann, :report)
-    == :report([1, 0, 0, 1, 2, 0, 0, 0, 0, 0, 0, 1, 0, 0, 0, 0, 0])
+    == :report(Counts { requests: 1, packets_from_peers: 1, bytes_from_peers: 2, not_invited: 1 })
 }
 
 test "a device may share the relay's host, on any other port" {
@@ -601,8 +601,21 @@ test "a session's report has its own traffic, and a count for each reason" {
 
   for _ in 0..8 { _ = bench.peer_sends(peer(1), ann, "x".repeat(65_487)) }
 
-  expect bench.ask(edit ann, :report)
-    == :report([1, 1, 3, 2, 10, 0, 6, 7, 0, 5, 4, 3, 1, 8, 0, 0, 0])
+  expect bench.ask(edit ann, :report) == :report(Counts {
+    requests: 1,
+    packets_to_peers: 1,
+    bytes_to_peers: 3,
+    packets_from_peers: 2,
+    bytes_from_peers: 10,
+    bad_signature: 6,
+    stale_request: 7,
+    wrong_address: 5,
+    unbound_channel: 4,
+    not_invited: 3,
+    peer_not_heard: 1,
+    too_large: 8,
+  })
+
   expect bench.ask(edit ann, :report, cellular()) is :challenge(_)
 }
 
@@ -610,8 +623,7 @@ test "a packet that the system wouldn't send counts as dropped, and not as carri
   var bench = Bench(), ann = bench.join_with_peer("ann")
   step = bench.relay.from_peer(0, peer(1), "hello", bench.now)
   bench.relay.record(step, was_sent: false)
-  expect bench.ask(edit ann, :report)
-    == :report([1, 0, 0, 0, 0, 0, 0, 0, 0, 0, 0, 0, 0, 0, 1, 0, 0])
+  expect bench.ask(edit ann, :report) == :report(Counts { requests: 1, send_failed: 1 })
 }
 
 fn Bench.limited_by(file: Str) -> Bench {
@@ -667,8 +679,13 @@ test "a device is held to its rate, and one that isn't listed is unlimited" {
   expect bench.send_many(1, for_peer(ann)) == 1
   bench.now += 1m
   expect [961, 960, 0].map(size => bench.send_many(1, for_peer(ann, size))) == [0, 1, 0]
-  expect bench.ask(edit ann, :report)
-    == :report([1, 7, 1920, 1, 0, 0, 0, 0, 0, 0, 0, 0, 0, 0, 0, 0, 4])
+  expect bench.ask(edit ann, :report) == :report(Counts {
+    requests: 1,
+    packets_to_peers: 7,
+    bytes_to_peers: 1920,
+    packets_from_peers: 1,
+    over_limit: 4,
+  })
 
   bo = bench.join_call("bo")
   expect bench.send_many(100, for_peer(bo)) == 100
@@ -695,8 +712,7 @@ test "strangers can't use up an allowance, and a peer that's over it hasn't spok
     _ = bench.send(for_peer(ann))
   }
 
-  expect bench.ask(edit ann, :report)
-    == :report([0, 0, 0, 0, 0, 0, 0, 0, 0, 100, 0, 200, 0, 0, 0, 0, 0])
+  expect bench.ask(edit ann, :report) == :report(Counts { wrong_address: 100, not_invited: 200 })
   expect bench.ask(edit ann, :invite([peer_address(1), peer_address(2)])) == :done
   for _ in 0..5 {
     expect bench.peer_sends(peer(1), ann, voice) is :to_caller(_, _)
@@ -877,8 +893,15 @@ test "dismissing a peer cuts it off from that session, and from no other" {
   expect bench.send(first.data_to(p, voice)) == :drop(:not_invited)
   expect bench.send(first.data_to(q, voice)) == :to_peer(0, peer(2), copy voice.bytes)
   expect bench.peer_sends(peer(2), first, voice) == :to_caller(home(), first.data_from(q, voice))
-  expect bench.ask(edit first, :report)
-    == :report([2, 1, 160, 3, 480, 0, 0, 0, 0, 0, 0, 2, 0, 0, 0, 0, 0])
+  expect bench.ask(edit first, :report) == :report(Counts {
+    requests: 2,
+    packets_to_peers: 1,
+    bytes_to_peers: 160,
+    packets_from_peers: 3,
+    bytes_from_peers: 480,
+    not_invited: 2,
+  })
+
   bench.expect_talk(second, 1)
 }
 
@@ -922,9 +945,8 @@ test "a caller that was dismissed still pays for its packets, and keeps its own 
   }
 
   expect bench.ask(edit bo, :report)
-    == :report([1, 2, 320, 0, 0, 0, 0, 0, 0, 0, 0, 0, 0, 0, 0, 0, 1])
-  expect bench.ask(edit ann, :report)
-    == :report([2, 0, 0, 0, 0, 0, 0, 0, 0, 0, 0, 2, 0, 0, 0, 0, 0])
+    == :report(Counts { requests: 1, packets_to_peers: 2, bytes_to_peers: 320, over_limit: 1 })
+  expect bench.ask(edit ann, :report) == :report(Counts { requests: 2, not_invited: 2 })
   expect bench.send_across(ann.data_to(bo.address, voice)) == :drop(:not_invited)
 
   bench.now += 1s
