@@ -92,6 +92,11 @@ pub type Answer =
   | refused(u8)
   | report(Counts)
 
+pub fn Answer.cookie(self) -> List<u8> {
+  :challenge(cookie) = self else panic("no challenge")
+  cookie
+}
+
 // Checks that a reply is signed and belongs to the request, and says what it means.
 pub fn read_reply(key: [u8], request: [u8], reply: [u8]) -> Answer {
   if reply.is_empty() { return :silence }
@@ -107,6 +112,14 @@ pub fn read_reply(key: [u8], request: [u8], reply: [u8]) -> Answer {
     0x94 => :report(read_counts(body))
     else => panic("an unknown kind of reply")
   }
+}
+
+// Asks for an address, and answers the challenge. `send` returns the relay's reply to a request.
+pub fn allocate(name: Str, nonce: u64, send: fn([u8]) -> List<u8>) -> Answer {
+  key = device_key(name)
+  first = allocate_request(name, nonce, no_cookie)
+  second = allocate_request(name, nonce, read_reply(key, first, send(first)).cookie())
+  read_reply(key, second, send(second))
 }
 
 // A device that has a session.

@@ -10,6 +10,7 @@ import server/scenarios {
   checkpoint, kill, reload_config, remove_file, send_sigterm, start, udp_connect_to, udp_listen_at,
   wait, write_bytes, write_file,
 }
+import ./bench { Bench, endpoint, sender_at, voice }
 import ./device {
   Answer, Ask, Caller, Counts, allocate_request, device_key, no_cookie, read_reply, secret, signed,
 }
@@ -57,12 +58,7 @@ fn ask(socket: Str, edit caller: Caller, what: Ask) -> Answer {
 // Gets a session for the device, from a socket of the same name.
 fn join(name: Str) -> Caller { Caller(name, 1, ask_for_address(name)) }
 
-fn ask_for_address(name: Str) -> Answer {
-  key = device_key(name)
-  :challenge(cookie) =
-    exchange(name, key, allocate_request(name, 1, no_cookie)) else panic("no challenge")
-  exchange(name, key, allocate_request(name, 1, cookie))
-}
+fn ask_for_address(name: Str) -> Answer { device.allocate(name, 1, request => send(name, request)) }
 
 fn open_peer(socket: Str, port: u16) -> Endpoint {
   udp_listen_at(socket, net.Port(port))
@@ -124,7 +120,7 @@ test "a call follows a device from wireless to cellular" {
     expect ask("ann", edit ann, :bind(0x4000, friend)) == :done
 
     expect send("cellular", ann.on_channel(0x4000, "lost")) == [0xa1, 0x4e, 0x20]
-    :challenge(cookie) = ask("cellular", edit ann, :renew) else panic("no challenge")
+    cookie = ask("cellular", edit ann, :renew).cookie()
     peer_sends("friend", ann, "one")
     expect receive("ann") == ann.on_channel(0x4000, "one") and receive("cellular").is_empty()
 
@@ -245,12 +241,8 @@ test "a caller of a public relay can't reach a service on the relay's machine" {
 
 // A scene can't forge a source, so this calls the rules with the addresses that main would use.
 fn is_challenged(host: net.Host, source: Str) -> Bool {
-  addresses = read_addresses(Options { host, public: addr.parse("203.0.113.1") })
-  var relay = Relay(addresses, secret, "a seed", Clock.monotonic())
-  endpoint = addr.parse_endpoint(source) else panic("it's an endpoint")
-  sender = net.fake_sender(endpoint.address.bytes(), endpoint.port)
-  request = allocate_request("ann", 1, no_cookie)
-  relay.from_caller(sender, request, Clock.monotonic()).action is :answer(_)
+  var bench = Bench.at(read_addresses(Options { host, public: addr.parse("203.0.113.1") }))
+  bench.send(allocate_request("ann", 1, no_cookie), sender_at(endpoint(source))) is :answer(_)
 }
 
 test "behind a NAT, a request that claims to come from a relay socket isn't challenged" {
@@ -293,10 +285,8 @@ test "--allow-peers lets in the hosts that it lists, and no other forbidden one"
     allow_peers: lists.words().map(list => copy list),
   })
 
-  (now, home) = (Clock.monotonic(), net.fake_sender([10, 9, 9, 9], 6000))
-  var relay = Relay(addresses, secret, "a seed", now)
-  :challenge(cookie) = allocate(edit relay, home, no_cookie) else panic("no challenge")
-  var eve = Caller("eve", 1, allocate(edit relay, home, cookie))
+  home = sender_at(endpoint("10.9.9.9:6000"))
+  var bench = Bench.at(addresses), eve = Caller("eve", 1, bench.allocate(home, "eve"))
 
   carried = "127.0.0.2 10.1.255.255 172.32.0.1 100.128.0.1 198.51.100.7".words().list()
   forbidden = """
@@ -304,11 +294,11 @@ test "--allow-peers lets in the hosts that it lists, and no other forbidden one"
     ::1 fd00::7 fe80::1
     """
   for host in carried + forbidden.words().list() {
-    peer = Endpoint { address: addr.parse(host) else panic("it's an address"), port: 5000 }
-    sender = net.fake_sender(peer.address.bytes(), 5000)
-    _ = relay.from_caller(home, eve.request(:invite([peer])), now)
-    inward = relay.from_peer(0, sender, "hi", now).action
-    outward = relay.from_caller(home, eve.data_to(peer, "yo"), now).action
+    peer = endpoint(addr.join_host_port(host, 5000))
+    sender = sender_at(peer)
+    expect bench.ask(edit eve, :invite([peer]), home) == :done
+    inward = bench.peer_sends(sender, eve, "hi")
+    outward = bench.send(eve.data_to(peer, "yo"), home)
     if carried.has(host) {
       expect inward == :to_caller(home, eve.data_from(peer, "hi"))
       expect outward == :to_peer(0, sender, ['y', 'o'])
@@ -316,13 +306,6 @@ test "--allow-peers lets in the hosts that it lists, and no other forbidden one"
       expect inward == :drop(:peer_forbidden) and outward == :drop(:peer_forbidden)
     }
   }
-}
-
-fn allocate(edit relay: Relay, sender: net.Peer, cookie: [u8]) -> Answer {
-  request = allocate_request("eve", 1, cookie)
-  :answer(reply) =
-    relay.from_caller(sender, request, Clock.monotonic()).action else panic("no reply")
-  read_reply(device_key("eve"), request, reply)
 }
 
 test "a malformed or empty entry in --allow-peers stops the start" {
@@ -346,8 +329,7 @@ test "without --public, callers are given the address that the relay listens on"
 test "a cookie from one run of the relay is no use in the next" {
   with_server(() => {
     key = device_key("ann")
-    :challenge(cookie) =
-      exchange("ann", key, allocate_request("ann", 1, no_cookie)) else panic("no challenge")
+    cookie = exchange("ann", key, allocate_request("ann", 1, no_cookie)).cookie()
     kill()
     start_relay()
 
@@ -666,8 +648,6 @@ test "without --limits, SIGHUP does nothing" {
     expect ask("ann", edit ann, :renew) == :done
   })
 }
-
-const voice = "v".repeat(160)
 
 // Sends the datagram that many times, with no time between them.
 fn send_burst(socket: Str, count: Int, bytes: [u8]) {

@@ -3,8 +3,8 @@
 import addr { Endpoint }
 import net
 import random
-import ./addresses { Addresses }
-import ./device { Answer, Ask, Caller, allocate_request, device_key, no_cookie, read_reply }
+import ./bench { Bench }
+import ./device { Answer, Ask, Caller, no_cookie, read_reply }
 import ./limits
 import ./relay { Action, Relay }
 
@@ -113,15 +113,10 @@ type World {
 }
 
 fn World.new() -> World {
-  now = Clock.monotonic()
-  var relay = Relay(
-    Addresses { host: :v4(0xcb00_7101), first_port: 20_000, count: 1 },
-    device.secret,
-    "seed",
-    now,
-  )
-  :challenge(cookie) = allocate(edit relay, no_cookie, now) else panic("no challenge")
-  caller = Caller("ann", 1, allocate(edit relay, cookie, now))
+  var bench = Bench(count: 1)
+  cookie = bench.allocate_with(Place.home.address(), "ann", no_cookie).cookie()
+  caller = Caller("ann", 1, bench.allocate_with(Place.home.address(), "ann", cookie))
+  Bench { relay, now } = take bench
   World {
     relay,
     caller,
@@ -129,13 +124,6 @@ fn World.new() -> World {
     ends: now + 10m,
     cookies: [SentCookie { bytes: cookie, place: :home, at: now }],
   }
-}
-
-fn allocate(edit relay: Relay, cookie: [u8], now: MonotonicTime) -> Answer {
-  request = allocate_request("ann", 1, cookie)
-  :answer(reply) =
-    relay.from_caller(Place.home.address(), request, now).action else panic("no reply")
-  read_reply(device_key("ann"), request, reply)
 }
 
 // An invitation or a binding ends when its time is up, or at its peer's next dismissal.
@@ -188,8 +176,7 @@ fn World.deliver(edit self, request: Request, from: Place) {
   } else if @now >= @ends {
     expect answer == :refused(1)
   } else if from != @path and not has_cookie {
-    :challenge(bytes) = answer else panic("no challenge")
-    @cookies.push(SentCookie { bytes, place: from, at: @now })
+    @cookies.push(SentCookie { bytes: answer.cookie(), place: from, at: @now })
     @challenged.push(request.number)
   } else {
     @accepted.push(request.number)

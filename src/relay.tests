@@ -1,60 +1,7 @@
-import addr { Endpoint }
-import ./device { Answer, Ask, Caller, Counts, allocate_request, device_key, no_cookie, read_reply }
-
-// A relay, and a clock that the test moves.
-type Bench { relay: Relay, now: MonotonicTime }
-
-fn Bench.new(count: Size = 4) -> Bench {
-  now = Clock.monotonic()
-  addresses = Addresses { host: relay_address(0).address, first_port: 20_000, count }
-  Bench { relay: Relay(addresses, device.secret, "a seed", now), now }
+import ./bench {
+  Bench, cellular, endpoint, for_peer, home, peer, peer_address, relay_address, sender_at, voice,
 }
-
-fn relay_address(slot: u16) -> Endpoint {
-  Endpoint { address: :v4(0xcb00_7101), port: 20_000 + slot }
-}
-
-fn home() -> net.Peer { net.fake_sender([192, 0, 2, 1], 5000) }
-fn cellular() -> net.Peer { net.fake_sender([198, 51, 100, 1], 6000) }
-
-fn peer(port: u16) -> net.Peer { net.fake_sender([198, 51, 100, 7], port) }
-fn peer_address(port: u16) -> Endpoint { Endpoint { address: :v4(0xc633_6407), port } }
-
-fn Bench.perform(edit self, step: Step) -> Action {
-  @relay.record(step, was_sent: true)
-  step.action
-}
-
-fn Bench.send(edit self, frame: [u8], sender: net.Peer = home()) -> Action {
-  step = @relay.from_caller(sender, frame, @now)
-  @perform(step)
-}
-
-fn Bench.peer_sends(edit self, sender: net.Peer, to: Caller, payload: [u8] = "hi") -> Action {
-  step = @relay.from_peer(to.address.port - 20_000, sender, payload, @now)
-  @perform(step)
-}
-
-fn Bench.exchange(edit self, sender: net.Peer, key: [u8], request: [u8]) -> Answer {
-  :answer(reply) = @send(request, sender) else return :silence
-  read_reply(key, request, reply)
-}
-
-fn Bench.allocate_with(edit self, sender: net.Peer, name: Str, nonce: u64, cookie: [u8]) -> Answer {
-  @exchange(sender, device_key(name), allocate_request(name, nonce, cookie))
-}
-
-fn Bench.allocate(edit self, sender: net.Peer, name: Str, nonce: u64 = 1) -> Answer {
-  :challenge(cookie) = @allocate_with(sender, name, nonce, no_cookie) else panic("no challenge")
-  @allocate_with(sender, name, nonce, cookie)
-}
-
-fn Bench.join(edit self, name: Str) -> Caller { Caller(name, 1, @allocate(home(), name)) }
-
-fn Bench.ask(edit self, edit caller: Caller, ask: Ask, sender: net.Peer = home()) -> Answer {
-  request = caller.request(ask)
-  @exchange(sender, caller.key, request)
-}
+import ./device { Ask, Caller, Counts, allocate_request, device_key, no_cookie }
 
 test "each caller gets an address of its own, until there are none left" {
   var bench = Bench(count: 2)
@@ -65,8 +12,8 @@ test "each caller gets an address of its own, until there are none left" {
 
 test "a cookie is no use from another address" {
   var bench = Bench()
-  :challenge(cookie) = bench.allocate_with(home(), "ann", 1, no_cookie) else panic("no challenge")
-  expect bench.allocate_with(cellular(), "ann", 1, cookie) is :challenge(_)
+  cookie = bench.allocate_with(home(), "ann", no_cookie).cookie()
+  expect bench.allocate_with(cellular(), "ann", cookie) is :challenge(_)
   expect bench.relay.sessions.all(entry => entry is none)
 }
 
@@ -100,10 +47,10 @@ test "an address rests for five minutes after its session expires" {
 
 test "a replayed request for an address starts nothing, even where its last session was" {
   var bench = Bench(count: 1)
-  :challenge(cookie) = bench.allocate_with(home(), "ann", 1, no_cookie) else panic("no challenge")
-  expect bench.allocate_with(home(), "ann", 1, cookie) is :allocated(_, _)
+  cookie = bench.allocate_with(home(), "ann", no_cookie).cookie()
+  expect bench.allocate_with(home(), "ann", cookie) is :allocated(_, _)
   bench.now += 15m
-  expect bench.allocate_with(home(), "ann", 1, cookie) is :challenge(_)
+  expect bench.allocate_with(home(), "ann", cookie) is :challenge(_)
   expect bench.relay.take_report(bench.now).live_sessions == 0
 }
 
@@ -167,9 +114,6 @@ test "only an invited host and port gets through, in either direction" {
   expect bench.send(ann.data_to(peer_address(2), "yo")) == :drop(:not_invited)
 }
 
-fn endpoint(text: Str) -> Endpoint { addr.parse_endpoint(text) else panic("it's an endpoint") }
-fn sender_at(source: Endpoint) -> net.Peer { net.fake_sender(source.address.bytes(), source.port) }
-
 test "a forbidden peer can be invited and bound, but its packets are dropped, whatever their size" {
   var bench = Bench(), ann = bench.join("ann")
   service = endpoint(each("127.0.0.2:5000", "[fd00::7]:5000", "203.0.113.1:7400"))
@@ -198,9 +142,9 @@ test "a forbidden peer's packet keeps any earlier reason to drop it" {
 
 test "an IPv6 peer can be invited" {
   var bench = Bench(), ann = bench.join("ann")
-  address = addr.parse_endpoint("[2001:db8::7]:9") else panic("it's an endpoint")
+  address = endpoint("[2001:db8::7]:9")
   expect bench.ask(edit ann, :invite([address])) == :done
-  expect bench.peer_sends(net.fake_sender(address.address.bytes(), 9), ann)
+  expect bench.peer_sends(sender_at(address), ann)
     == :to_caller(home(), ann.data_from(address, "hi"))
 }
 
@@ -230,18 +174,9 @@ test "one empty packet from an invited peer lets the caller send it any amount" 
   }
 }
 
-// Returns what becomes of a caller's packet for another relay address.
-fn Bench.send_across(edit self, frame: [u8], sender: net.Peer = home()) -> Action {
-  action = @send(frame, sender)
-  :to_neighbor(slot, neighbor, payload) = action else return action
-  @perform(@relay.from_neighbor(neighbor, slot, payload, @now))
-}
-
 // Ann renews her invitation for Bo's address after he has gone, and Cy is then given that address.
 fn Bench.replace_bo_with_cy(edit self) -> (Caller, Caller) {
-  var ann = @join("ann"), bo = @join("bo")
-  expect @ask(edit ann, :invite([bo.address])) == :done
-  expect @ask(edit bo, :invite([ann.address])) == :done
+  var (ann, bo) = @join_pair("ann", "bo")
   expect @ask(edit ann, :bind(0x4000, bo.address)) == :done
   expect @ask(edit bo, :release) == :done
   @now += 1m
@@ -401,27 +336,6 @@ test "a datagram that breaks its layout is malformed, even with a good signature
   for datagram in broken { expect bench.send(datagram) == :drop(:malformed) }
 }
 
-fn Bench.cookie_at(edit self, edit caller: Caller, address: net.Peer) -> List<u8> {
-  :challenge(cookie) = @ask(edit caller, :renew, address) else panic("no challenge")
-  cookie
-}
-
-fn Bench.move_to(edit self, edit caller: Caller, address: net.Peer) {
-  cookie = @cookie_at(edit caller, address)
-  expect @ask(edit caller, :move(cookie), address) == :done
-}
-
-// Where the invited peer's packets go.
-fn Bench.path_of(edit self, caller: Caller) -> net.Peer? {
-  if @peer_sends(peer(1), caller) is :to_caller(path, _) { path } else { none }
-}
-
-fn Bench.join_with_peer(edit self, name: Str) -> Caller {
-  var caller = @join(name)
-  expect @ask(edit caller, :invite([peer_address(1)])) == :done
-  caller
-}
-
 test "a request of any kind that's signed with another key gets no reply, and changes nothing" {
   var bench = Bench(), ann = bench.join_with_peer("ann"), bo = bench.join("bo")
   bench.now += 1m
@@ -482,14 +396,13 @@ test "a move can be repeated if its reply was lost" {
 
 test "nothing that was delayed moves a session back, even with a good cookie" {
   var bench = Bench()
-  :challenge(home_cookie) =
-    bench.allocate_with(home(), "ann", 1, no_cookie) else panic("no challenge")
+  home_cookie = bench.allocate_with(home(), "ann", no_cookie).cookie()
   var ann = bench.join_with_peer("ann")
   delayed = [ann.request(:renew), ann.request(:move(home_cookie)), ann.request(:release)]
   bench.move_to(edit ann, cellular())
 
   for request in delayed { expect bench.send(request, home()) == :drop(:stale_request) }
-  expect bench.allocate_with(home(), "ann", 1, home_cookie) is :allocated(_, _)
+  expect bench.allocate_with(home(), "ann", home_cookie) is :allocated(_, _)
   expect bench.path_of(ann) == cellular()
 
   bench.move_to(edit ann, home())  // The caller itself may go back.
@@ -537,7 +450,7 @@ test "an eavesdropper's copy neither takes the session nor cancels the real requ
 test "a packet from the network can't pass for one from another relay address" {
   var bench = Bench(), ann = bench.join("ann"), bo = bench.join("bo")
   _ = bench.ask(edit ann, :invite([bo.address]))
-  forged = net.fake_sender(bo.address.address.bytes(), bo.address.port)
+  forged = sender_at(bo.address)
   expect bench.peer_sends(forged, ann) == :drop(:not_invited)
 }
 
@@ -545,8 +458,7 @@ test "a packet from the network can't pass for one from another relay address" {
 // to its own relay address, and one packet would go round 16,000 times.
 test "a request that claims to come from a relay address isn't challenged" {
   var bench = Bench(), ann = bench.join("ann")
-  source = relay_address(each(u16(0), 3))
-  forged = net.fake_sender(source.address.bytes(), source.port)
+  forged = sender_at(relay_address(each(u16(0), 3)))
   expect bench.send(ann.request(:renew), forged) == :drop(:not_invited)
   expect bench.send(allocate_request("bo", 1, no_cookie), forged) == :drop(:not_invited)
   expect bench.send(ann.on_channel(0x4000, "x"), forged) == :drop(:not_invited)
@@ -624,50 +536,6 @@ test "a packet that the system wouldn't send counts as dropped, and not as carri
   step = bench.relay.from_peer(0, peer(1), "hello", bench.now)
   bench.relay.record(step, was_sent: false)
   expect bench.ask(edit ann, :report) == :report(Counts { requests: 1, send_failed: 1 })
-}
-
-fn Bench.limited_by(file: Str) -> Bench {
-  var bench = Bench()
-  bench.load(file)
-  bench
-}
-
-fn Bench.load(edit self, file: Str) { @relay.set_limits(limits.parse(file), @now) }
-
-const voice = "v".repeat(160)
-
-// The peer speaks by an empty packet.
-fn Bench.join_call(edit self, name: Str, nonce: u64 = 1) -> Caller {
-  var caller = Caller(name, nonce, @allocate(home(), name, nonce))
-  expect @ask(edit caller, :invite([peer_address(1)])) == :done
-  expect @peer_sends(peer(1), caller, []) is :to_caller(_, _)
-  caller
-}
-
-fn Bench.join_pair(edit self, first_name: Str, second_name: Str) -> (Caller, Caller) {
-  var first = @join(first_name), second = @join(second_name)
-  expect @ask(edit first, :invite([second.address])) == :done
-  expect @ask(edit second, :invite([first.address])) == :done
-  (first, second)
-}
-
-// Sends the frame that many times, and returns how many arrive. The rest have to be over the limit.
-fn Bench.send_many(edit self, count: Int, frame: [u8]) -> Int {
-  var arrived = 0
-  for _ in 0..count {
-    action = @send_across(frame)
-    if action is :to_peer(_, _, _) | :to_caller(_, _) {
-      arrived += 1
-    } else {
-      expect action == :drop(:over_limit)
-    }
-  }
-
-  arrived
-}
-
-fn for_peer(caller: Caller, size: Size = 160) -> List<u8> {
-  caller.data_to(peer_address(1), "v".repeat(size))
 }
 
 test "a device is held to its rate, and one that isn't listed is unlimited" {
@@ -862,23 +730,9 @@ test "the only drop that gives a device a usage line is over_limit" {
   expect bench.take_usage() == ["ann [0, 0, 0, 0, 1]"]
 }
 
-// The peer's packet reaches the caller with the long header, and the caller's reaches the peer.
-fn Bench.expect_talk(edit self, caller: Caller, port: u16) {
-  expect @peer_sends(peer(port), caller, voice)
-    == :to_caller(home(), caller.data_from(peer_address(port), voice))
-  expect @send(caller.data_to(peer_address(port), voice))
-    == :to_peer(caller.address.port - 20_000, peer(port), copy voice.bytes)
-}
-
-fn Bench.expect_talk_on(edit self, channel: u16, caller: Caller, port: u16) {
-  frame = caller.on_channel(channel, voice)
-  expect @peer_sends(peer(port), caller, voice) == :to_caller(home(), frame)
-  expect @send(frame) == :to_peer(caller.address.port - 20_000, peer(port), copy voice.bytes)
-}
-
 test "dismissing a peer cuts it off from that session, and from no other" {
   var bench = Bench(), first = bench.join("ann")
-  var second = Caller("ann", 2, bench.allocate(home(), "ann", nonce: 2))
+  var second = bench.join("ann", nonce: 2)
   (p, q) = (peer_address(1), peer_address(2))
   expect bench.ask(edit first, :invite([p, q])) == :done
   expect bench.ask(edit second, :invite([p, q])) == :done
@@ -915,14 +769,14 @@ test "a dismissed peer loses its channel, and starts afresh if it's invited agai
 
   expect bench.ask(edit ann, :dismiss([p])) == :done
   expect bench.send(ann.on_channel(0x4000, voice)) == :drop(:unbound_channel)
-  bench.expect_talk_on(0x4001, ann, 2)
+  bench.expect_talk(ann, 2, channel: 0x4001)
   expect bench.ask(edit ann, :bind(0x4002, p)) == :refused(5)
 
   expect bench.ask(edit ann, :invite([p])) == :done
   expect bench.send(ann.data_to(p, voice)) == :drop(:peer_not_heard)
   bench.expect_talk(ann, 1)
   expect bench.ask(edit ann, :bind(0x4002, p)) == :done
-  bench.expect_talk_on(0x4002, ann, 1)
+  bench.expect_talk(ann, 1, channel: 0x4002)
   expect bench.send(ann.on_channel(0x4000, voice)) == :drop(:unbound_channel)
 }
 
@@ -979,7 +833,7 @@ test "a dismiss that's empty, for a stranger, malformed or forged leaves an invi
 test "a dismiss from another network is challenged, and a copy can't undo a later invite" {
   var bench = Bench(), ann = bench.join_with_peer("ann")
   early = ann.request(:dismiss([peer_address(1)]))
-  :challenge(cookie) = bench.exchange(cellular(), ann.key, early) else panic("no challenge")
+  cookie = bench.exchange(cellular(), ann.key, early).cookie()
   expect bench.path_of(ann) == home()
 
   expect bench.ask(edit ann, :move(cookie), cellular()) == :done
