@@ -1,7 +1,11 @@
+// Sessions, what the relay turns away, and what it counts. The relay_*.tests files have its other
+// rules.
 import ./bench {
   Bench, cellular, for_peer, home, peer, peer_address, relay_address, sender_at, voice,
 }
 import ./device { Ask, Caller, Counts, allocate_request, device_key, no_cookie }
+
+// Getting an address
 
 test "each caller gets an address of its own, until there are none left" {
   var bench = Bench(count: 2)
@@ -35,25 +39,6 @@ test "a repeated request gets the same session" {
   expect bench.allocate(home(), "ann") == :refused(1)
 }
 
-test "an address rests for five minutes after its session expires" {
-  var bench = Bench(count: 1)
-  first = bench.allocate(home(), "ann")
-  bench.now += 15m - 1ms
-  expect bench.allocate(home(), "bo") == :refused(2)
-  bench.now += 1ms
-  again = bench.allocate(home(), "ann")
-  expect again is :allocated(_, _) and again != first  // It has a new salt.
-}
-
-test "a replayed request for an address starts nothing, even where its last session was" {
-  var bench = Bench(count: 1)
-  cookie = bench.allocate_with(home(), "ann", no_cookie).cookie()
-  expect bench.allocate_with(home(), "ann", cookie) is :allocated(_, _)
-  bench.now += 15m
-  expect bench.allocate_with(home(), "ann", cookie) is :challenge(_)
-  expect bench.relay.take_report(bench.now).live_sessions == 0
-}
-
 test "one device can't take every address" {
   var bench = Bench(count: 40)
   for nonce in 0..32 {
@@ -65,6 +50,14 @@ test "one device can't take every address" {
   expect bench.allocate(home(), "bo") is :allocated(_, _)
 }
 
+test "a device may share the relay's host, on any other port" {
+  var bench = Bench()
+  local = net.fake_sender(relay_address(0).address.bytes(), each(u16(19_999), 20_004))
+  expect bench.allocate(local, "ann") is :allocated(_, _)
+}
+
+// Lifetimes and rests
+
 test "a session lasts ten minutes from its latest renewal" {
   var bench = Bench(), ann = bench.join("ann")
   for _ in 0..3 {
@@ -74,6 +67,16 @@ test "a session lasts ten minutes from its latest renewal" {
 
   bench.now += 10m
   expect bench.ask(edit ann, :renew) == :refused(1)
+}
+
+test "an address rests for five minutes after its session expires" {
+  var bench = Bench(count: 1)
+  first = bench.allocate(home(), "ann")
+  bench.now += 15m - 1ms
+  expect bench.allocate(home(), "bo") == :refused(2)
+  bench.now += 1ms
+  again = bench.allocate(home(), "ann")
+  expect again is :allocated(_, _) and again != first  // It has a new salt.
 }
 
 test "a released session stays ended, and its address rests" {
@@ -87,25 +90,31 @@ test "a released session stays ended, and its address rests" {
   expect bench.ask(edit ann, :release) == :silence
 }
 
-test "a request that's replayed, overtaken or altered is ignored" {
-  var bench = Bench(), ann = bench.join("ann")
-  overtaken = ann.request(:release)
-  renewal = ann.request(:renew)
-  expect bench.exchange(home(), ann.key, renewal) == :done
-  expect bench.exchange(home(), ann.key, renewal) == :silence
-  expect bench.exchange(home(), ann.key, overtaken) == :silence
-
-  var altered = ann.request(:release)
-  altered[each(0..64)] ^= 1
-  expect bench.exchange(home(), ann.key, altered) == :silence
-  expect bench.ask(edit ann, :renew) == :done
+test "a replayed request for an address starts nothing, even where its last session was" {
+  var bench = Bench(count: 1)
+  cookie = bench.allocate_with(home(), "ann", no_cookie).cookie()
+  expect bench.allocate_with(home(), "ann", cookie) is :allocated(_, _)
+  bench.now += 15m
+  expect bench.allocate_with(home(), "ann", cookie) is :challenge(_)
+  expect bench.relay.take_report(bench.now).live_sessions == 0
 }
 
-test "a number outside the channels' range is malformed" {
-  var bench = Bench(), ann = bench.join("ann")
-  request = ann.request(:bind(each(u16(0x3fff), 0x8000), peer_address(1)))
-  expect bench.send(request) == :drop(:malformed)
+test "a datagram for an unused, ended or foreign port is dropped as having no session" {
+  var bench = Bench(), ann = bench.join_with_peer("ann")
+  expect bench.ask(edit ann, :release) == :done
+  var unused = Caller { ..ann, address: relay_address(1) }
+  var foreign = Caller { ..ann, address: relay_address(4) }
+  for caller in [ann, unused] {
+    expect bench.peer_sends(peer(1), caller) == :drop(:no_session)
+    expect bench.send(caller.data_to(peer_address(1), "yo")) is :turn_away(:no_session, _)
+  }
+
+  expect bench.send(unused.request(:renew)) == :drop(:no_session)
+  expect bench.send(foreign.request(:renew)) == :drop(:no_session)
+  expect bench.send(foreign.data_to(peer_address(1), "yo")) == :drop(:no_session)
 }
+
+// Datagrams that are malformed, forged or replayed
 
 test "a datagram that breaks its layout is malformed, even with a good signature" {
   var bench = Bench(), ann = bench.join("ann")
@@ -124,6 +133,12 @@ test "a datagram that breaks its layout is malformed, even with a good signature
   ]
 
   for datagram in broken { expect bench.send(datagram) == :drop(:malformed) }
+}
+
+test "a number outside the channels' range is malformed" {
+  var bench = Bench(), ann = bench.join("ann")
+  request = ann.request(:bind(each(u16(0x3fff), 0x8000), peer_address(1)))
+  expect bench.send(request) == :drop(:malformed)
 }
 
 test "a request of any kind that's signed with another key gets no reply, and changes nothing" {
@@ -152,6 +167,22 @@ test "a request of any kind that's signed with another key gets no reply, and ch
   expect bench.ask(edit ann, :renew) == :refused(1)
 }
 
+test "a request that's replayed, overtaken or altered is ignored" {
+  var bench = Bench(), ann = bench.join("ann")
+  overtaken = ann.request(:release)
+  renewal = ann.request(:renew)
+  expect bench.exchange(home(), ann.key, renewal) == :done
+  expect bench.exchange(home(), ann.key, renewal) == :silence
+  expect bench.exchange(home(), ann.key, overtaken) == :silence
+
+  var altered = ann.request(:release)
+  altered[each(0..64)] ^= 1
+  expect bench.exchange(home(), ann.key, altered) == :silence
+  expect bench.ask(edit ann, :renew) == :done
+}
+
+// Sources that can't be real
+
 test "a packet from the network can't pass for one from another relay address" {
   var bench = Bench(), ann = bench.join("ann"), bo = bench.join("bo")
   _ = bench.ask(edit ann, :invite([bo.address]))
@@ -178,26 +209,7 @@ test "a packet from [::]:0 is dropped and counted, and the call goes on" {
     == :report(Counts { requests: 1, packets_from_peers: 1, bytes_from_peers: 2, not_invited: 1 })
 }
 
-test "a device may share the relay's host, on any other port" {
-  var bench = Bench()
-  local = net.fake_sender(relay_address(0).address.bytes(), each(u16(19_999), 20_004))
-  expect bench.allocate(local, "ann") is :allocated(_, _)
-}
-
-test "a datagram for an unused, ended or foreign port is dropped as having no session" {
-  var bench = Bench(), ann = bench.join_with_peer("ann")
-  expect bench.ask(edit ann, :release) == :done
-  var unused = Caller { ..ann, address: relay_address(1) }
-  var foreign = Caller { ..ann, address: relay_address(4) }
-  for caller in [ann, unused] {
-    expect bench.peer_sends(peer(1), caller) == :drop(:no_session)
-    expect bench.send(caller.data_to(peer_address(1), "yo")) is :turn_away(:no_session, _)
-  }
-
-  expect bench.send(unused.request(:renew)) == :drop(:no_session)
-  expect bench.send(foreign.request(:renew)) == :drop(:no_session)
-  expect bench.send(foreign.data_to(peer_address(1), "yo")) == :drop(:no_session)
-}
+// Reports and usage
 
 test "a session's report has its own traffic, and a count for each reason" {
   var bench = Bench(), ann = bench.join_with_peer("ann"), bo = bench.join_with_peer("bo")
