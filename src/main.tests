@@ -4,70 +4,21 @@ import codec
 import fake_net { Network }
 import sha256
 import sim
-import system
 import tasks
 import server/scenarios {
-  checkpoint, kill, reload_config, remove_file, send_sigterm, start, udp_connect_to, udp_listen_at,
-  wait, write_bytes, write_file,
+  checkpoint, kill, reload_config, remove_file, send_sigterm, wait, write_bytes, write_file,
 }
 import ./bench { Bench, endpoint, sender_at, voice }
 import ./device {
-  Answer, Ask, Caller, Counts, allocate_request, device_key, no_cookie, read_reply, secret, signed,
+  Caller, Counts, allocate_request, device_key, no_cookie, read_reply, secret, signed,
+}
+import ./scene {
+  ask, ask_for_address, exchange, join, max_simulated_delay, open_peer, peer_sends, receive, send,
+  send_burst, start_relay, with_limits, with_machine, with_server,
 }
 import ./usage { Measure }
 
 with scenarios
-
-const main_port: net.Port = 8090
-
-// By default, a simulation holds a send up for so long that the relay has to drop it.
-const max_simulated_delay = 2ms
-
-fn start_relay(options: Str = "--host 127.0.0.1") {
-  start("{options} --port 8090 --last-port 20003".words().map(word => copy word))
-}
-
-fn with_machine(scene: fn()) {
-  scenarios.run(main, autostart: false, settings: ["RELAY_SECRET={secret}"], scene)
-}
-
-fn with_server(scene: fn()) {
-  with_machine(() => {
-    start_relay()
-    scene()
-  })
-}
-
-// Sends a datagram from the named socket, and returns the next one that arrives there, if any.
-fn send(socket: Str, bytes: [u8], port: net.Port = main_port) -> List<u8> {
-  udp_connect_to(socket, port)
-  write_bytes(socket, bytes, 100ms).bytes()
-}
-
-fn receive(socket: Str) -> List<u8> { write_bytes(socket, [], 100ms).bytes() }
-
-fn exchange(socket: Str, key: [u8], request: [u8]) -> Answer {
-  read_reply(key, request, send(socket, request))
-}
-
-fn ask(socket: Str, edit caller: Caller, what: Ask) -> Answer {
-  request = caller.request(what)
-  exchange(socket, caller.key, request)
-}
-
-// Gets a session for the device, from a socket of the same name.
-fn join(name: Str) -> Caller { Caller(name, 1, ask_for_address(name)) }
-
-fn ask_for_address(name: Str) -> Answer { device.allocate(name, 1, request => send(name, request)) }
-
-fn open_peer(socket: Str, port: u16) -> Endpoint {
-  udp_listen_at(socket, net.Port(port))
-  Endpoint { address: :v4(0x7f00_0001), port }
-}
-
-fn peer_sends(socket: Str, to: Caller, payload: Str) {
-  expect send(socket, payload, net.Port(to.address.port)).is_empty()
-}
 
 test "a caller and its peer talk through the relay address, and a stranger can't" {
   with_server(() => {
@@ -377,16 +328,11 @@ test "the secret is never printed or logged, even when it's refused" {
   })
 
   short = "fifteen letters"
-  scenarios.run(main, autostart: false, settings: ["RELAY_SECRET={short}"], () => {
+  with_machine(short, () => {
     ended = scenarios.run_command("--host 127.0.0.1")
     expect ended.exit_code == 2 and ended.stderr.contains("RELAY_SECRET")
     expect not "{ended.stdout}{ended.stderr}".contains(short)
   })
-}
-
-fn with_secret(bytes: [u8], scene: fn()) {
-  setting = "RELAY_SECRET={system.decode_file_name(bytes)}"
-  scenarios.run(main, autostart: false, settings: [setting], scene)
 }
 
 // Asks for an address, with the key that PROTOCOL.md derives for ann from that secret.
@@ -409,7 +355,7 @@ test "only the key from the secret's own bytes is answered, whether or not they'
   ]
 
   given = secrets[each(0..5)]
-  with_secret(given, () => {
+  with_machine(given, () => {
     start_relay()
     for other in secrets { expect is_answered_under(other) == (other == given) }
   })
@@ -417,7 +363,7 @@ test "only the key from the secret's own bytes is answered, whether or not they'
 
 test "a secret of under 16 bytes stops the start, however long it is as text" {
   short = each("ff".repeat(4), "ff".repeat(15), "f48fbbbf".repeat(3))
-  with_secret(from_hex(short), () => {
+  with_machine(from_hex(short), () => {
     expect scenarios.run_command("--host 127.0.0.1").exit_code == 2
   })
 }
@@ -562,14 +508,6 @@ test "a datagram of any kind is sent once if there's room within 5 ms, and other
   })
 }
 
-fn with_limits(file: Str, scene: fn()) {
-  with_machine(() => {
-    write_file("limits", file)
-    start_relay("--host 127.0.0.1 --limits limits")
-    scene()
-  })
-}
-
 test "a missing or bad limits file stops the start" {
   with_machine(() => {
     command = "--host 127.0.0.1 --limits limits"
@@ -647,11 +585,6 @@ test "without --limits, SIGHUP does nothing" {
     expect reload([("limits", "ann blocked")]).is_empty()
     expect ask("ann", edit ann, :renew) == :done
   })
-}
-
-// Sends the datagram that many times, with no time between them.
-fn send_burst(socket: Str, count: Int, bytes: [u8]) {
-  for _ in 0..count { _ = write_bytes(socket, bytes, 0s) }
 }
 
 test "the totals come just after each device's usage, which covers sessions that have ended" {
