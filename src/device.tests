@@ -143,6 +143,10 @@ pub type Ask =
 // Builds the caller's next request.
 pub fn Caller.request(edit self, ask: Ask) -> List<u8> {
   @number += 1
+  @numbered(@number, ask)
+}
+
+pub fn Caller.numbered(self, number: u64, ask: Ask) -> List<u8> {
   (kind, body): (u8, List<u8>) = match ask {
     :renew => (0x11, [])
     :release => (0x12, [])
@@ -153,7 +157,7 @@ pub fn Caller.request(edit self, ask: Ask) -> List<u8> {
     :dismiss(peers) => (0x17, peer_list(peers))
   }
 
-  signed(@key, kind, @address.port, @number, body)
+  signed(@key, kind, @address.port, number, body)
 }
 
 // The next two are what the caller sends to a peer, and what it gets from one.

@@ -90,6 +90,14 @@ test "a released session stays ended, and its address rests" {
   expect bench.ask(edit ann, :release) == :silence
 }
 
+test "an ended session refuses a fresh request from any address, and ignores a stale one" {
+  var bench = Bench(), ann = bench.join("ann")
+  expect bench.ask(edit ann, :release) == :done
+  expect bench.ask(edit ann, :report) == :refused(1)
+  expect bench.ask(edit ann, :report, cellular()) == :refused(1)
+  expect bench.send(ann.numbered(1, :report)) == :drop(:stale_request)
+}
+
 test "a replayed request for an address starts nothing, even where its last session was" {
   var bench = Bench(count: 1)
   cookie = bench.allocate_with(home(), "ann", no_cookie).cookie()
@@ -246,6 +254,23 @@ test "a session's report has its own traffic, and a count for each reason" {
   })
 
   expect bench.ask(edit ann, :report, cellular()) is :challenge(_)
+}
+
+test "a new session gets the lowest port that has rested, and none of its last holder's counts" {
+  var bench = Bench(), ann = bench.join_with_peer("ann")
+  var bo = bench.join("bo"), cy = bench.join("cy")
+  expect [ann, bo, cy].map(caller => caller.address.port) == [20_000, 20_001, 20_002]
+  bench.expect_talk(ann, 1)
+  expect bench.ask(edit cy, :release) == :done
+  bench.now += 1s
+  expect bench.ask(edit ann, :release) == :done
+  expect bench.peer_sends(peer(9), ann, voice) == :drop(:no_session)
+
+  bench.now += 5m
+  var di = bench.join("di"), eve = bench.join("eve"), fay = bench.join("fay")
+  expect [di, eve, fay].map(caller => caller.address.port) == [20_000, 20_002, 20_003]
+  expect bench.ask(edit di, :report) == :report(Counts {})
+  expect bench.ask(edit di, :report) == :report(Counts { requests: 1 })
 }
 
 test "a packet that the system wouldn't send counts as dropped, and not as carried" {

@@ -1,6 +1,6 @@
 // A caller that changes networks, and the requests that are delayed or copied on the way.
 import net
-import ./bench { Bench, cellular, home, peer, peer_address }
+import ./bench { Bench, cellular, home, peer, peer_address, voice }
 import ./device { no_cookie }
 
 // Answering a challenge
@@ -35,6 +35,23 @@ test "a move can be repeated if its reply was lost" {
     expect bench.ask(edit ann, :move(cookie), cellular()) == :done
     bench.now += 1m
   }
+}
+
+test "a move can have the highest number, and the numbers then don't start again" {
+  var bench = Bench(), ann = bench.join_with_peer("ann")
+  highest = u64.max_value()
+  cookie = bench.exchange(cellular(), ann.key, ann.numbered(highest, :renew)).cookie()
+  expect bench.send(ann.numbered(highest - 1, :renew), home()) == :drop(:stale_request)
+  expect bench.exchange(cellular(), ann.key, ann.numbered(highest, :move(cookie))) == :done
+
+  for number in [highest, 0] {
+    for sender in [home(), cellular()] {
+      expect bench.send(ann.numbered(number, :renew), sender) == :drop(:stale_request)
+    }
+  }
+
+  expect bench.peer_sends(peer(1), ann, voice)
+    == :to_caller(cellular(), ann.data_from(peer_address(1), voice))
 }
 
 // Delayed and copied requests

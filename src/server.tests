@@ -1,5 +1,5 @@
 // How the running relay sends datagrams, and what it logs.
-import server/scenarios { checkpoint, reload_config, send_sigterm, wait }
+import server/scenarios { checkpoint, reload_config, send_sigterm, wait, write_bytes }
 import ./bench { voice }
 import ./device { Counts }
 import ./scene {
@@ -196,6 +196,33 @@ test "a packet that's over the limit is its sender's usage, even if he has been 
       == `info: usage device="bo" packets_to_peers=0 bytes_to_peers=0 `
         + "packets_from_peers=0 bytes_from_peers=0 dropped_over_limit=1"
     expect totals.starts_with("info: traffic ") and receive("ann").is_empty()
+  })
+}
+
+test "a caller that sends to its own address pays for each direction" {
+  with_limits("ann 400", () => {
+    var ann = join("ann")
+    expect ask("ann", edit ann, :invite([ann.address])) == :done
+
+    // A write returns whatever has come back by then.
+    (packet, echo) = (ann.data_to(ann.address, voice), ann.data_from(ann.address, voice))
+    expect List.filled_by(3, _ => write_bytes("ann", packet, 0s).bytes()) == [echo, echo, []]
+    expect receive("ann").is_empty()
+    expect ask("ann", edit ann, :report) == :report(Counts {
+      requests: 1,
+      packets_to_peers: 2,
+      bytes_to_peers: 320,
+      packets_from_peers: 2,
+      bytes_from_peers: 320,
+      over_limit: 1,
+    })
+
+    since = checkpoint()
+    send_sigterm()
+    expect since.log_lines().filter(line => line.starts_with("info: usage ")) == [
+      `info: usage device="ann" packets_to_peers=2 bytes_to_peers=320 `
+        + "packets_from_peers=2 bytes_from_peers=320 dropped_over_limit=1",
+    ]
   })
 }
 
