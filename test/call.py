@@ -52,13 +52,13 @@ def check_demo(secret):
 
 def check_named_host():
     """For a name, as for 0.0.0.0, the relay asks the system for this machine's addresses."""
-    with running_relay(1, host="--host localhost --public 203.0.113.1") as (_, log):
+    with running_relay(1, "--public 203.0.113.1", host="localhost") as (_, log):
         pass
     assert "sessions=0" in log[-1], log
 
 
 def check_forbidden_peers():
-    with running_relay(2, host="--host 127.0.0.1 --public 203.0.113.5 --allow-peers 127.0.0.4") as (_, log):
+    with running_relay(2, "--public 203.0.113.5 --allow-peers 127.0.0.4") as (_, log):
         eve = join("eve")
         service, stranger, media = (open_peer(f"127.0.0.{n}") for n in (2, 3, 4))
         eve.invite(service.getsockname(), media.getsockname())
@@ -158,7 +158,7 @@ def check_reloads():
         join("ann")
 
     write_limits("")
-    with running_relay(2, host="--host 127.0.0.1 --limits limits") as (relay, _):
+    with running_relay(2, "--limits limits") as (relay, _):
         def reload(text):
             write_limits(text)
             relay.send_signal(signal.SIGHUP)
@@ -191,8 +191,7 @@ def check_limits_from_stdin():
         os.close(writer)
         return open(reader)
 
-    options = "--host 127.0.0.1 --limits /dev/stdin"
-    with running_relay(2, host=options, open_stdin=closed_pipe) as (relay, log):
+    with running_relay(2, "--limits /dev/stdin", open_stdin=closed_pipe) as (relay, log):
         assert is_blocked("mallory")
         line = send_sighup(relay)
         assert "reload failed" in line and "isn't a regular file" in line, line
@@ -200,14 +199,14 @@ def check_limits_from_stdin():
     assert not any("limits reloaded" in line for line in log), log
 
     write_limits("mallory blocked")
-    with running_relay(2, host=options, open_stdin=lambda: open("limits")) as (relay, _):
+    with running_relay(2, "--limits /dev/stdin", open_stdin=lambda: open("limits")) as (relay, _):
         assert "limits reloaded" in send_sighup(relay)
         assert is_blocked("mallory") and not is_blocked("ann")
 
 
 def check_limits_become_a_pipe():
     write_limits("mallory blocked")
-    with running_relay(1, host="--host 127.0.0.1 --limits limits") as (relay, _):
+    with running_relay(1, "--limits limits") as (relay, _):
         os.remove("limits")
         os.mkfifo("limits")
         assert "reload failed" in send_sighup(relay)
@@ -238,7 +237,7 @@ def check_every_kind_of_file():
     makers = [os.mkfifo, fed_pipe, unix_socket, os.mkdir, lambda path: None]
     makers += map(link_to, ["/dev/null", "/dev/zero", os.ttyname(terminal), "limits"])
     write_limits("device-0 blocked")
-    with running_relay(20, host="--host 127.0.0.1 --limits limits") as (relay, _):
+    with running_relay(20, "--limits limits") as (relay, _):
         for n, (make, is_linked) in enumerate(itertools.product(makers, [False, True])):
             os.remove("limits")
             make(f"odd-{n}" if is_linked else "limits")
@@ -263,7 +262,7 @@ def join_pair(*names):
 
 def check_bulk_traffic():
     write_limits("* 20000")
-    with running_relay(4, host="--host 127.0.0.1 --limits limits") as (_, log):
+    with running_relay(4, "--limits limits") as (_, log):
         (mallory, sink), (ann, bo) = join_pair("mallory", "sink"), join_pair("ann", "bo")
         start = time.monotonic()
         while time.monotonic() < start + 3:

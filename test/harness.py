@@ -26,15 +26,15 @@ def environment(secret):
 
 
 @contextlib.contextmanager
-def running_relay(addresses, host="--host 127.0.0.1", secret=SECRET, open_stdin=contextlib.nullcontext):
+def running_relay(addresses, options="", host="127.0.0.1", secret=SECRET, open_stdin=contextlib.nullcontext):
     """Yields the process, and a list that holds the log's lines once the relay has stopped."""
     for _ in range(10):  # Another program may have one of the range's ports.
         first = random.randrange(10_000, 30_000)
-        options = f"{host} --port {PORT} --first-port {first} --last-port {first + addresses - 1}"
+        ports = f"--port {PORT} --first-port {first} --last-port {first + addresses - 1}"
         with open_stdin() as stdin:
             relay = subprocess.Popen(
-                [PROGRAM, *options.split()], env=environment(secret), text=True,
-                stdin=stdin, stdout=subprocess.PIPE, stderr=subprocess.PIPE,
+                [PROGRAM, "--host", host, *ports.split(), *options.split()],
+                env=environment(secret), text=True, stdin=stdin, stdout=subprocess.PIPE, stderr=subprocess.PIPE,
             )
         if relay.stdout.readline().startswith("listening"):
             break
