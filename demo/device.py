@@ -96,11 +96,14 @@ class Device:
             self.socket.settimeout(usual)
         return None
 
+    def _send_signed(self, key, kind, header, body):
+        request = (bytes([kind]) + header + body).ljust(48, b"\0")
+        self.socket.send(request + mac(key, request)[:16])
+
     def _exchange(self, key, kind, next_header, body):
         for _ in range(5):
             header = next_header()
-            request = (bytes([kind]) + header + body).ljust(48, b"\0")
-            self.socket.send(request + mac(key, request)[:16])
+            self._send_signed(key, kind, header, body)
 
             # One deadline covers the whole try, or a peer that keeps talking would put off the next.
             deadline = time.monotonic() + TIMEOUT
@@ -114,6 +117,10 @@ class Device:
                         raise Refused(reply[11])
                     return reply[0], reply[11:-16]
         raise TimeoutError("the relay doesn't answer")
+
+    def send_request(self, kind, body=b""):
+        """Sends a request once, and doesn't wait for its reply."""
+        self._send_signed(self.key, kind, self._next_header(), body)
 
     def ask(self, kind, body=b""):
         """Sends a request, and first moves the session here if the relay challenges it."""

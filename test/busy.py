@@ -21,12 +21,6 @@ from device import (
 MAX_MAIN_BACKLOG = 150
 
 
-def send_request(device, kind, body=b""):
-    """Doesn't wait for the reply."""
-    request = (bytes([kind]) + device._next_header() + body).ljust(48, b"\0")
-    device.socket.send(request + mac(device.key, request)[:16])
-
-
 def send_bursts(calls, count):
     for device, peer in calls:
         for n in range(count):
@@ -106,7 +100,7 @@ def check_mixed_backlog(seed):
                     device.send(neighbor.address, payload)
                     due[neighbor.socket].append(frame(neighbor, device.address, payload))
                 elif kind == "request":
-                    send_request(device, RENEW)
+                    device.send_request(RENEW)
                     done = bytes([DONE]) + device.port + device.number.to_bytes(8, "big")
                     due[device.socket].append(done + mac(device.key, done)[:16])
                 elif kind == "lost":
@@ -183,7 +177,7 @@ def check_replies_against_packets(seed):
             with paused(relay):
                 send_bursts([(ann, peer)], rng.randrange(100))
                 for kind in requests:
-                    send_request(ann, kind, bodies.get(kind, b""))
+                    ann.send_request(kind, bodies.get(kind, b""))
 
             is_invited, is_bound, heard = True, False, 0
             for kind in requests:

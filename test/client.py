@@ -15,7 +15,8 @@ from device import ALLOCATE, BIND, DISMISS, DONE, INVITE, MOVE, RELEASE, RENEW, 
 class Proxy:
     """Loses the first `losses` requests of one kind, and notes the time and number of each try.
 
-    After each loss, it calls `on_loss` in a new thread, with the request and a way to send to the client.
+    If `on_loss` is given, it's called in a new thread after each loss, with the request and a way to send
+    to the client.
     """
 
     def __init__(self, kind, losses, on_loss=None):
@@ -38,8 +39,9 @@ class Proxy:
         if datagram[0] == self.kind:
             self.tries.append((time.monotonic(), int.from_bytes(datagram[3:11], "big")))
             if len(self.tries) <= self.losses:
-                arguments = datagram, lambda noise: self.socket.sendto(noise, client)
-                threading.Thread(target=self.on_loss, args=arguments, daemon=True).start()
+                if self.on_loss:
+                    arguments = datagram, lambda noise: self.socket.sendto(noise, client)
+                    threading.Thread(target=self.on_loss, args=arguments, daemon=True).start()
                 return
         self.upstream[client].sendto(datagram, RELAY)
 
