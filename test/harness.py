@@ -15,6 +15,7 @@ from device import Device, Refused, device_key
 PROGRAM, PORT = os.environ["PROGRAM"], int(os.environ["PORT"])
 RELAY = ("127.0.0.1", PORT)
 SECRET = "a secret for the script"
+RAW_SECRET = bytes.fromhex("9f3ac1e7528bd4f60d71b8a5ee2c9304")  # It isn't UTF-8.
 
 # 500 callers and their peers take about as many files as a process may open by default.
 _, MAX_FILES = resource.getrlimit(resource.RLIMIT_NOFILE)
@@ -89,10 +90,3 @@ def refusal_of(action):
         action()
     except Refused as refused:
         return refused.args[0]
-
-
-def write_limits(text):
-    """Replaces the file, as an editor does."""
-    with open("limits.new", "w") as file:
-        file.write(text)
-    os.replace("limits.new", "limits")
