@@ -1,11 +1,12 @@
 #!/usr/bin/env python3
 """Makes calls through the built relay, on real sockets."""
 import os
+import signal
 import subprocess
 import sys
 
 sys.dont_write_bytecode = True
-from harness import DEMO, PORT, RAW_SECRET, SECRET, environment, join, open_peer, running_relay
+from harness import DEMO, PORT, RAW_SECRET, SECRET, environment, join, join_with_peer, open_peer, running_relay
 
 
 def check_demo(secret):
@@ -41,6 +42,21 @@ def check_forbidden_peers():
         assert service.recv(100) == b"query"
 
 
+def check_sigint():
+    with running_relay(4) as (relay, log):
+        ann, peer = join_with_peer("ann")
+        peer.sendto(bytes(160), ann.address)
+        assert ann.receive() == (peer.getsockname(), bytes(160))
+        relay.send_signal(signal.SIGINT)
+        assert relay.wait(timeout=10) == 0
+    carried = "packets_to_peers=0 bytes_to_peers=0 packets_from_peers=1 bytes_from_peers=160"
+    assert log[-2:] == [
+        f'info: usage device="ann" {carried} dropped_over_limit=0',
+        f"info: traffic sessions=1 requests=3 {carried}",
+    ], log
+
+
 check_demo(SECRET)
 check_demo(RAW_SECRET)
 check_forbidden_peers()
+check_sigint()

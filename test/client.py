@@ -1,5 +1,5 @@
 #!/usr/bin/env python3
-"""Runs the sample client against the built relay, through a proxy that loses requests."""
+"""Runs the sample client against the built relay, as it changes networks or a proxy loses its requests."""
 import concurrent.futures
 import select
 import socket
@@ -8,7 +8,7 @@ import threading
 import time
 
 sys.dont_write_bytecode = True
-from harness import RELAY, SECRET, numbered, open_peer, running_relay
+from harness import RELAY, SECRET, join_with_peer, numbered, open_peer, running_relay
 from device import ALLOCATE, BIND, DISMISS, DONE, INVITE, MOVE, RELEASE, RENEW, REPORT, Device, device_key
 
 
@@ -47,6 +47,22 @@ class Proxy:
 
     def join(self, name):
         return Device(self.socket.getsockname(), name, device_key(SECRET, name))
+
+
+def check_lost_hint():
+    """The client follows the relay's hint while it waits for a packet."""
+    with running_relay(4):
+        ann, peer = join_with_peer("ann")
+        peer.sendto(b"hi", ann.address)
+        assert ann.receive() == (peer.getsockname(), b"hi")
+
+        ann.change_network()
+        ann.send(peer.getsockname(), bytes(160))
+        threading.Timer(0.5, peer.sendto, (b"again", ann.address)).start()
+        assert ann.receive() == (peer.getsockname(), b"again")
+        assert not select.select([peer], [], [], 0)[0], "the peer was sent something"
+        counts = {name: count for name, count in ann.report().items() if count}
+        assert counts == dict(requests=4, packets_from_peers=2, bytes_from_peers=7, wrong_address=1), counts
 
 
 def check_lost_dismiss():
@@ -132,5 +148,6 @@ def check_every_request():
             outcome.result()
 
 
+check_lost_hint()
 check_lost_dismiss()
 check_every_request()
