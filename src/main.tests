@@ -366,6 +366,29 @@ test "a secret of under 16 bytes stops the start, however long it is as text" {
   })
 }
 
+// Once a datagram says "break", the socket that got it has failed.
+type BrittleUdp {}
+
+BrittleUdp is Udp {
+  forward listen, connect, connect_public, write, write_all, send, send_public
+  forward reply, receive_now, reply_all, close
+
+  fn receive(self, socket: net.Socket, edit into: List<u8>, max_bytes: Int) -> Udp.receive {
+    outcome = Udp.receive(socket, edit into, max_bytes)
+    if into == "break" { :closed } else { outcome }
+  }
+}
+
+test "if any socket fails, the relay logs its totals and exits with 1" with Udp = BrittleUdp {} {
+  with_server(() => {
+    _ = join("ann")
+    since = checkpoint()
+    expect send("stranger", "break", net.Port(each(u16(8090), 20_000, 20_003))).is_empty()
+    expect since.exit_codes() == [1]
+    expect since.was_logged("traffic sessions=1 ") and since.was_logged("relay: a socket failed")
+  })
+}
+
 test "a shutdown is prompt" {
   with_server(() => {
     since = checkpoint()
