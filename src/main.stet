@@ -24,11 +24,7 @@ claim before cookies.Cookies.new(seed, _) {
 
 const report_interval = 1m
 
-fn log_traffic_regularly() {
-  while tasks.sleep(report_interval) is :woke { server.log_traffic() }
-}
-
-// The exit code is 0 after a shutdown, and 2 for a bad option.
+// The exit code is 0 after a shutdown, 1 if a socket fails, and 2 for a bad option.
 fn main() -> u8 {
   _ = Reload.wait(-1)  // From here on, SIGHUP is counted and doesn't end the relay.
   options = cli.read<startup.Options>("relay")
@@ -40,19 +36,29 @@ fn main() -> u8 {
   Console.line("listening on {options.host} port {options.port}")
   with Hub = Relay(addresses, secret, Random.bytes(32), Clock.monotonic()) {
     Hub.set_limits(first_limits, Clock.monotonic())
-    was_told_to_stop = tasks.cancel_when(
-      () => {
-        tasks.cancel_when(
-          () => opened.serve(),
-          () => {
-            _ = tasks.all(log_traffic_regularly, () => limits_file.reload_on_sighup(options.limits))
-          },
-        )
-        tasks.is_canceled()
-      },
-      () => { _ = Signal.wait_for_term() },
-    )
+    ending = run(opened, options.limits)
     server.log_traffic()
-    if was_told_to_stop { 0 } else { io.report(1, "relay: a socket failed") }
+    match ending {
+      :told_to_stop => 0
+      :socket_failed => io.report(1, "relay: a socket failed")
+    }
   }
+}
+
+type Ending = told_to_stop | socket_failed
+
+fn run(opened: Sockets, limits: cli.File?) -> Ending {
+  (_, _, signal) = tasks.race(
+    () => opened.serve(),
+    () => tasks.all(log_traffic_regularly, () => limits_file.reload_on_sighup(limits)),
+    () => Signal.wait_for_term(),
+  )
+
+  // The first side to end cancels the others. Logging never ends by itself, and serving only
+  // does when a socket fails.
+  if signal is :canceled { :socket_failed } else { :told_to_stop }
+}
+
+fn log_traffic_regularly() {
+  while tasks.sleep(report_interval) is :woke { server.log_traffic() }
 }

@@ -1,4 +1,4 @@
-// These tests run the real main on a simulated network and clock.
+// Whole calls through the running relay, and how it stops.
 import addr { Endpoint }
 import net
 import sim
@@ -10,6 +10,8 @@ import ./scene {
 }
 
 with scenarios
+
+// Calls
 
 test "a caller and its peer talk through the relay address, and a stranger can't" {
   with_server(() => {
@@ -24,33 +26,6 @@ test "a caller and its peer talk through the relay address, and a stranger can't
     expect send("ann", ann.data_to(friend, "hi")).is_empty()
     arrived = write_bytes("friend", [], 100ms)
     expect arrived.bytes() == "hi" and arrived.header("from") == "{ann.address}"
-  })
-}
-
-test "callers that share a peer each talk to it through their own address, all at once" {
-  with_server(() => {
-    friend = open_peer("friend", 7001)
-    names = ["ann", "bo", "cy"]
-    callers = names.map(name => {
-      var caller = join(name)
-      expect ask(name, edit caller, :invite([friend])) == :done
-      caller
-    })
-
-    for i, caller in callers { peer_sends("friend", caller, "for {names[i]}") }
-    sim.set_max_delay(max_simulated_delay)
-    simulate(only: [], () => tasks.each_index(3, i => {
-      (name, caller) = (names[i], callers[i])
-      expect receive(name) == caller.data_from(friend, "for {name}")
-      expect send(name, caller.data_to(friend, "from {caller.address}")).is_empty()
-    }))
-
-    var sources = Set<Text>()
-    for _ in callers {
-      arrived = write_bytes("friend", [], 100ms)
-      expect arrived.bytes() == "from {arrived.header("from")}"
-      expect sources.add(arrived.header("from"))
-    }
   })
 }
 
@@ -125,6 +100,8 @@ test "the running relay ends an invitation on time, for a plain peer and for a n
   })
 }
 
+// Callers that act at the same time
+
 test "callers that ask at the same time get different addresses" {
   with_server(() => {
     sim.set_max_delay(max_simulated_delay)
@@ -132,6 +109,55 @@ test "callers that ask at the same time get different addresses" {
     expect ports.sorted() == [20_000, 20_001, 20_002, 20_003]
   })
 }
+
+test "callers that share a peer each talk to it through their own address, all at once" {
+  with_server(() => {
+    friend = open_peer("friend", 7001)
+    names = ["ann", "bo", "cy"]
+    callers = names.map(name => {
+      var caller = join(name)
+      expect ask(name, edit caller, :invite([friend])) == :done
+      caller
+    })
+
+    for i, caller in callers { peer_sends("friend", caller, "for {names[i]}") }
+    sim.set_max_delay(max_simulated_delay)
+    simulate(only: [], () => tasks.each_index(3, i => {
+      (name, caller) = (names[i], callers[i])
+      expect receive(name) == caller.data_from(friend, "for {name}")
+      expect send(name, caller.data_to(friend, "from {caller.address}")).is_empty()
+    }))
+
+    var sources = Set<Text>()
+    for _ in callers {
+      arrived = write_bytes("friend", [], 100ms)
+      expect arrived.bytes() == "from {arrived.header("from")}"
+      expect sources.add(arrived.header("from"))
+    }
+  })
+}
+
+test "callers that share two peers each dismiss a different one at the same time" {
+  with_server(() => {
+    (names, peer_names) = (["ann", "bo"], ["p", "q"])
+    peers = [open_peer("p", 7001), open_peer("q", 7002)]
+    var callers = names.map(name => join(name))
+    for i, edit caller in callers { expect ask(names[i], edit caller, :invite(peers)) == :done }
+
+    sim.set_max_delay(max_simulated_delay)
+    simulate(only: [], () => tasks.each(edit callers, (i, caller) => {
+      expect ask(names[i], edit caller, :dismiss([peers[i]])) == :done
+    }))
+
+    for i, caller in callers {
+      for name in peer_names { peer_sends(name, caller, "hi") }
+      expect receive(names[i]) == caller.data_from(peers[1 - i], "hi")
+      expect receive(names[i]).is_empty()
+    }
+  })
+}
+
+// What an outsider can get
 
 test "a request for an address is challenged, in fewer bytes than it had" {
   with_server(() => {
@@ -182,6 +208,16 @@ test "a stranger can't tell a live session from an ended one, or from an unused 
   })
 }
 
+// Stopping
+
+test "a shutdown is prompt" {
+  with_server(() => {
+    since = checkpoint()
+    send_sigterm()
+    expect since.exit_codes() == [0] and checkpoint().at - since.at < 1000
+  })
+}
+
 // Once a datagram says "break", the socket that got it has failed.
 type BrittleUdp {}
 
@@ -202,33 +238,5 @@ test "if any socket fails, the relay logs its totals and exits with 1" with Udp 
     expect send("stranger", "break", net.Port(each(u16(8090), 20_000, 20_003))).is_empty()
     expect since.exit_codes() == [1]
     expect since.was_logged("traffic sessions=1 ") and since.was_logged("relay: a socket failed")
-  })
-}
-
-test "a shutdown is prompt" {
-  with_server(() => {
-    since = checkpoint()
-    send_sigterm()
-    expect since.exit_codes() == [0] and checkpoint().at - since.at < 1000
-  })
-}
-
-test "callers that share two peers each dismiss a different one at the same time" {
-  with_server(() => {
-    (names, peer_names) = (["ann", "bo"], ["p", "q"])
-    peers = [open_peer("p", 7001), open_peer("q", 7002)]
-    var callers = names.map(name => join(name))
-    for i, edit caller in callers { expect ask(names[i], edit caller, :invite(peers)) == :done }
-
-    sim.set_max_delay(max_simulated_delay)
-    simulate(only: [], () => tasks.each(edit callers, (i, caller) => {
-      expect ask(names[i], edit caller, :dismiss([peers[i]])) == :done
-    }))
-
-    for i, caller in callers {
-      for name in peer_names { peer_sends(name, caller, "hi") }
-      expect receive(names[i]) == caller.data_from(peers[1 - i], "hi")
-      expect receive(names[i]).is_empty()
-    }
   })
 }
