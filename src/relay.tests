@@ -280,9 +280,11 @@ test "a packet that the system wouldn't send counts as dropped, and not as carri
   expect bench.ask(edit ann, :report) == :report(Counts { requests: 1, send_failed: 1 })
 }
 
+// Each line has a name, the packets and bytes to peers, those from peers, and the drops over the
+// limit.
 fn Bench.take_usage(edit self) -> List<Text> {
   @relay.take_report(@now).usage.map(((name, traffic)) => {
-    "{name.utf8_lossy()} {usage.Measure.all.map(measure => measure.count_in(traffic))}"
+    "{name.utf8_lossy()} {usage.log_fields(traffic).map(field => field.1)}"
   })
 }
 

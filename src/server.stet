@@ -5,7 +5,7 @@ import tasks
 import ./addresses { Addresses }
 import ./limits { escape_name }
 import ./relay { Action, Relay, Step }
-import ./usage { Measure }
+import ./usage
 import ./wire
 
 // Other callers' packets wait behind a send, and late audio is useless.
@@ -141,7 +141,7 @@ fn receive_each(socket: net.Socket, handle: fn(net.Peer, [u8])) {
 pub fn log_traffic() {
   report = Hub.take_report(Clock.monotonic())
   for (device, traffic) in report.usage {
-    counts = Measure.all.map(measure => (copy measure.label, measure.count_in(traffic)))
+    counts = usage.log_fields(traffic)
     logging.log(:info, "usage", fields: [("device", "{escape_name(device)}")], numbers: counts)
   }
 

@@ -226,6 +226,9 @@ test "a caller that sends to its own address pays for each direction" {
   })
 }
 
+const usage_counts =
+  "packets_to_peers bytes_to_peers packets_from_peers bytes_from_peers dropped_over_limit"
+
 // Adds up one count over all the lines that have it.
 fn sum_of(name: Str, lines: [Text]) -> Int {
   lines.sum(line => line.words().filter_map(word => word.strip_prefix("{name}=")?.to_int()).sum())
@@ -251,16 +254,14 @@ test "usage adds up to the totals, while callers talk through a reload and a per
     }))
 
     send_sigterm()
-    var usage = List<Text>(), periods = 0
+    var usage_lines = List<Text>(), periods = 0
     for line in since.log_lines() {
-      if line.starts_with("info: usage ") { usage.push(line) }
+      if line.starts_with("info: usage ") { usage_lines.push(line) }
       if not line.starts_with("info: traffic ") { continue }
       periods += 1
-      for measure in Measure.all {
-        expect sum_of(measure.name, usage) == sum_of(measure.name, [line])
-      }
+      for name in usage_counts.words() { expect sum_of(name, usage_lines) == sum_of(name, [line]) }
     }
 
-    expect periods == 2 and sum_of("dropped_over_limit", usage) > 0
+    expect periods == 2 and sum_of("dropped_over_limit", usage_lines) > 0
   })
 }

@@ -73,33 +73,49 @@ fn increase(edit count: Count, amount: Size) {
   count = count.checked_add(amount) else panic("no relay carries 8 exabytes in one run")
 }
 
+// The counts of what was carried, in the order that a session's report, the log's totals and a
+// usage line all give them. The log would put a case's `name` in quotes.
+pub table Volume     | label: LogLine {
+  packets_to_peers   | "packets_to_peers"
+  bytes_to_peers     | "bytes_to_peers"
+  packets_from_peers | "packets_from_peers"
+  bytes_from_peers   | "bytes_from_peers"
+}
+
+pub fn Traffic.carried(self, volume: Volume) -> Count {
+  match volume {
+    :packets_to_peers => @to_peers.packets
+    :bytes_to_peers => @to_peers.bytes
+    :packets_from_peers => @from_peers.packets
+    :bytes_from_peers => @from_peers.bytes
+  }
+}
+
+pub fn Traffic.dropped(self, reason: Reason) -> Count { @drops[Int(reason)] }
+
 // The counts in the order of a session's report.
 pub fn Traffic.counts(self) -> List<Count> {
-  var counts: List<Count> = [
-    @requests,
-    @to_peers.packets,
-    @to_peers.bytes,
-    @from_peers.packets,
-    @from_peers.bytes,
-  ]
+  var counts: List<Count> = [@requests]
+  for volume in Volume.all { counts.push(@carried(volume)) }
   counts.extend(@drops)
   counts
 }
 
 // The counts with the names that they have in the log. It leaves out reasons that never came up.
 pub fn Traffic.log_fields(self) -> List<(LogLine, Int)> {
-  var fields: List<(LogLine, Int)> = [
-    ("requests", @requests),
-    ("packets_to_peers", @to_peers.packets),
-    ("bytes_to_peers", @to_peers.bytes),
-    ("packets_from_peers", @from_peers.packets),
-    ("bytes_from_peers", @from_peers.bytes),
-  ]
-
+  var fields: List<(LogLine, Int)> = [("requests", @requests)]
+  fields.append(@carried_fields())
   for reason in Reason.all {
-    count = @drops[Int(reason)]
-    if count > 0 { fields.push(("dropped_{reason.name}", count)) }
+    if @dropped(reason) > 0 { fields.push(@dropped_field(reason)) }
   }
 
   fields
+}
+
+pub fn Traffic.carried_fields(self) -> List<(LogLine, Int)> {
+  Volume.all.map(volume => (copy volume.label, Int(@carried(volume))))
+}
+
+pub fn Traffic.dropped_field(self, reason: Reason) -> (LogLine, Int) {
+  ("dropped_{reason.name}", @dropped(reason))
 }

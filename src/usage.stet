@@ -1,23 +1,19 @@
 // What each device has carried since the log's last totals.
-import ./traffic { Fate, Reason, Traffic }
+import ./traffic { Fate, Traffic, Volume }
 
-// The counts of a usage line, in their order. The log would put a case's `name` in quotes.
-pub table Measure    | label: LogLine {
-  packets_to_peers   | "packets_to_peers"
-  bytes_to_peers     | "bytes_to_peers"
-  packets_from_peers | "packets_from_peers"
-  bytes_from_peers   | "bytes_from_peers"
-  dropped_over_limit | "dropped_over_limit"
+// One count of a usage line, for claims.
+pub type Measure = carried(Volume) | over_limit
+
+pub spec fn Measure.count_in(self, traffic: Traffic) -> Int {
+  match self {
+    :carried(volume) => traffic.carried(volume)
+    :over_limit => traffic.dropped(:over_limit)
+  }
 }
 
-pub fn Measure.count_in(self, traffic: Traffic) -> Int {
-  match self {
-    :packets_to_peers => traffic.to_peers.packets
-    :bytes_to_peers => traffic.to_peers.bytes
-    :packets_from_peers => traffic.from_peers.packets
-    :bytes_from_peers => traffic.from_peers.bytes
-    :dropped_over_limit => traffic.drops[Int(Reason.over_limit)]
-  }
+// The counts of a device's usage line, with the names that they have in the log.
+pub fn log_fields(traffic: Traffic) -> List<(LogLine, Int)> {
+  traffic.carried_fields() + [traffic.dropped_field(:over_limit)]
 }
 
 pub fn is_usage(fate: Fate) -> Bool { fate is :to_peer(_) | :from_peer(_) | :dropped(:over_limit) }
