@@ -1,7 +1,7 @@
 // How much a device with a rate may still carry, in one direction. std's rate_limit.Bucket can't
 // change its rate, and counts whole milliseconds, which would let slightly too much through.
-import ./cookies { clock_went_back }
 import ./limits { Rate }
+import ./monotonic { clock_went_back }
 
 // What a packet costs beyond its payload, in bytes.
 const packet_overhead = 40

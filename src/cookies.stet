@@ -4,6 +4,7 @@
 import addr
 import net
 import sha256
+import ./monotonic { clock_went_back }
 import ./signing { SigningKey }
 import ./wire { Cookie, Salt }
 
@@ -27,8 +28,6 @@ pub fn Cookies.issue(self, address: net.Peer, now: MonotonicTime) -> Cookie {
 
   @dated(address, u64.of((now - @started).ms()) else clock_went_back())
 }
-
-pub fn clock_went_back() -> never { panic("the monotonic clock went back") }
 
 pub fn Cookies.confirms(self, cookie: Cookie, address: net.Peer, now: MonotonicTime) -> Bool {
   // It's this relay's cookie for this address, and is less than 10 seconds old.

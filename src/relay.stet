@@ -5,8 +5,9 @@ import addr { Endpoint }
 import net
 import ./addresses { Addresses }
 import ./budgets { Budgets, Direction }
-import ./cookies { Cookies, clock_went_back, salt_from }
+import ./cookies { Cookies, salt_from }
 import ./limits { Limits }
+import ./monotonic { clock_went_back }
 import ./session { Origin, Session, answers_challenge }
 import ./signing { SigningKey }
 import ./traffic { Fate, Reason, Traffic }
