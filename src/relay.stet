@@ -391,11 +391,16 @@ pub fn Relay.record(edit self, step: Step, was_sent: Bool) {
 
   fate = step.fate(was_sent)
   @totals.record(fate)
-  if step.slot is some(slot) and slot >= @addresses.count { unknown_slot() }
-  if step.slot is some(slot) and edit @sessions[slot] is some(session) {
-    session.record(fate)
-    if is_usage(fate) { @usage.record(session.origin.device, fate) }
-  } else if is_usage(fate) {
+  if step.slot is some(slot) {
+    if slot >= @addresses.count { unknown_slot() }
+    if edit @sessions[slot] is some(session) {
+      session.record(fate)
+      if is_usage(fate) { @usage.record(session.origin.device, fate) }
+      return
+    }
+  }
+
+  if is_usage(fate) {
     panic("only a session's packets are carried or limited, and its slot is never emptied")
   }
 }
@@ -485,9 +490,7 @@ fn Relay.route_to_caller(
 
   session = @sessions[slot] else return :drop(:no_session)
   if not session.is_live(now) { return :drop(:no_session) }
-  if not session.invitations.admits(peer, now) { return :drop(:not_invited) }
-  if @addresses.forbids(peer) { return :drop(:peer_forbidden) }
-  if payload.size > wire.max_payload_size { return :drop(:too_large) }
+  if @reason_to_drop(session, peer, payload, now) is some(reason) { return :drop(reason) }
   if not @budgets.charge(session.origin.device, :from_peers, payload.size, now) {
     return :drop(:over_limit)
   }
@@ -513,9 +516,7 @@ fn Relay.route_to_peer(
   if not session.is_live(now) { return turn_away(:no_session, port) }
   if sender != session.path { return turn_away(:wrong_address, port) }
   peer = session.peer_named(name, now) else return :drop(:unbound_channel)
-  if not session.invitations.admits(peer, now) { return :drop(:not_invited) }
-  if @addresses.forbids(peer) { return :drop(:peer_forbidden) }
-  if payload.size > wire.max_payload_size { return :drop(:too_large) }
+  if @reason_to_drop(session, peer, payload, now) is some(reason) { return :drop(reason) }
   action: Action = if @addresses.slot_of(peer) is some(neighbor) {
     :to_neighbor(slot, neighbor, copy payload)
   } else {
@@ -529,6 +530,20 @@ fn Relay.route_to_peer(
   }
 
   action
+}
+
+// The checks that a packet has to pass in either direction, in the order that their reasons win.
+fn Relay.reason_to_drop(
+  self,
+  session: Session,
+  peer: Endpoint,
+  payload: [u8],
+  now: MonotonicTime,
+) -> Reason? {
+  if not session.invitations.admits(peer, now) { return :not_invited }
+  if @addresses.forbids(peer) { return :peer_forbidden }
+  if payload.size > wire.max_payload_size { return :too_large }
+  none
 }
 
 fn turn_away(reason: Reason, port: u16) -> Action { :turn_away(reason, wire.lost_notice(port)) }
