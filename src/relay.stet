@@ -1,5 +1,5 @@
 // The relay's state, and what it does about each datagram. Nothing here touches the network.
-part relay_terms
+part relay_terms, caller_terms
 
 import addr { Endpoint }
 import net
@@ -73,201 +73,44 @@ pub fn Relay.new(addresses: Addresses, secret: [u8], seed: [u8], now: MonotonicT
 pub fn Relay.from_caller(edit self, sender: net.Peer, datagram: [u8], now: MonotonicTime) -> Step {
   // Anybody can send any bytes from any source, so neither may stop the relay.
   claim never panics except [clock_went_back]
-
   claim @addresses == old @addresses and @secret == old @secret and @cookies == old @cookies
 
-  // An address that isn't a session's confirmed one gets at most one reply, and no larger.
-  claim result.action is not :to_caller(_, _)
-  claim if result.action is :answer(reply) | :turn_away(_, reply) {
-    reply.size <= datagram.size
-      or (result.slot is some(slot) and (old self).session_at(slot)?.path == sender)
-  }
+  // caller_terms.stet spells out the rest, in this order. The rules are those of NOTES.md.
+  spec arrival = Arrival { before: old self, sender, datagram, now }
 
-  // Until its address has rested, a session keeps its slot, and only its caller can move it.
-  claim every slot in 0..@addresses.count {
-    if (old self).session_at(slot) is some(before) and now < before.expires + 5m {
-      @session_at(slot) is some(after)
-        and after.origin == before.origin
-        and after.key == before.key
-        and after.last_number >= before.last_number
-        and (after.path == before.path
-          or (after.path == sender
-            and before.key.has_signed(datagram)
-            and wire.parse(datagram) is some(:request(header, _))
-            and before.last_number < header.number
-            and after.last_number == header.number))
-    }
-  }
+  // What's sent back (rule 2)
+  claim arrival.amplifies_nothing(result)
+  claim arrival.tells_outsiders_nothing(result)
 
-  // A request without the right signature changes nothing, and gets no reply. Nor does any other
-  // datagram change anything, except that a caller's own data is charged.
-  claim if not (old self).is_signed_request(datagram) {
-    identical(Relay { ..self, budgets: old @budgets }, old self)
-      and (result.action is :drop(_) or wire.parse(datagram) is some(:data(_, _, _)))
-  }
+  // Requests and moves (rule 3)
+  claim arrival.ignores_unsigned_requests(result, self)
+  claim arrival.ignores_stale_requests(result, self)
+  claim arrival.overtakes_earlier_requests(self)
+  claim arrival.obeys_fresh_requests(result, self)
+  claim arrival.changes_no_other_session(self)
+  claim arrival.checks_each_new_path(self)
 
-  claim identical(@budgets, old @budgets)
-    or (wire.parse(datagram) is some(:data(port, _, _)) and @session_on(port)?.path == sender)
-  claim @has_charged_for(result, old self, now)
+  // A session whose address hasn't rested (rules 3, 4 and 5)
+  claim arrival.keeps_unrested_sessions(self)
+  claim arrival.shortens_no_rest(self)
 
-  // A blocked device can't start or revive a session, and none of its data leaves.
-  claim if (old self).keeps_out_blocked(now) { @keeps_out_blocked(now) }
-  claim if result.action is :to_peer(slot, _, _) | :to_neighbor(slot, _, _) {
-    not @is_blocked(slot)
-  }
+  // Invitations (rules 1, 2 and 7)
+  claim arrival.invites_only_on_request(self)
+  claim arrival.leaves_new_holders_uninvited(self)
+  claim arrival.hears_no_peer(self)
+  claim arrival.dismisses_nobody_else(self)
 
-  // What an outsider gets back depends on no session and no key, so it can't tell who's on a call.
-  claim if (old self).is_from_outsider(sender, datagram) {
-    if wire.parse(datagram) is some(:data(port, _, _))
-        and @addresses.slot_of_port(port) is not none
-        and not @is_own(sender) {
-      result.action is :turn_away(_, notice) and notice == [0xa1] + big_endian_bytes(port, 2)
-    } else {
-      result.action is :drop(_)
-    }
-  }
+  // Data (rules 1, 2 and 6)
+  claim arrival.sends_only_what_it_may(result, self)
+  claim arrival.sends_all_that_it_may(result, self)
 
-  // A request changes only the session that it names, or else starts one at a free address and
-  // ends the invitations for that.
-  claim every slot in 0..@addresses.count {
-    identical(@session_at(slot), (old self).session_at(slot)) or match wire.parse(datagram) {
-      some(:request(header, _)) => header.port == @addresses.first_port + slot
-      some(:allocate(_, _)) =>
-        (old self).has_rested(slot, now) or @is_bystander(slot, old self, now)
-      else => false
-    }
-  }
+  // Limits (rules 9 and 10)
+  claim arrival.charges_only_for_own_data(result, self)
+  claim arrival.lets_no_blocked_device_in(result, self)
 
-  // A request that was replayed or overtaken changes nothing, and gets no reply.
-  claim if (old self).is_stale_request(datagram) { identical(self, old self) }
-  claim if (old self).is_stale_request(datagram) { result.action is :drop(_) }
-
-  // Once a live session has seen a signed request, from any address, every earlier one is stale.
-  claim if wire.parse(datagram) is some(:request(header, _))
-      and (old self).session_on(header.port) is some(before)
-      and before.key.has_signed(datagram)
-      and now < before.expires
-      and not @is_own(sender) {
-    @session_on(header.port) is some(after) and every earlier: u64 {
-      if earlier < header.number { earlier <= after.last_number }
-    }
-  }
-
-  // A signed, fresh request is carried out if it's from the confirmed address, or moves it there.
-  claim if wire.parse(datagram) is some(:request(header, command))
-      and (old self).session_on(header.port) is some(before)
-      and before.key.has_signed(datagram)
-      and header.number > before.last_number
-      and now < before.expires
-      and not @is_own(sender)
-      and (sender == before.path or answers_challenge(command, @cookies, sender, now)) {
-    result.action is :answer(_)
-      and @session_on(header.port) is some(after)
-      and after.path == sender
-      and after.last_number == header.number
-      and after.has_obeyed(command, before, now)
-  }
-
-  // Whoever sends a dismiss, and whatever comes of it, no other call or peer is disturbed.
-  claim if wire.parse(datagram) is some(:request(header, :dismiss(peers))) {
-    every slot in 0..@addresses.count {
-      every peer: Endpoint {
-        (header.port == @addresses.first_port + slot and peers.has(peer))
-          or @treats_as_before(slot, peer, old self)
-      }
-    }
-  }
-
-  // Neither an address nor a channel number has its rest cut short.
-  claim every slot in 0..@addresses.count {
-    if (old self).session_at(slot) is some(before) and now < before.expires + 5m {
-      @session_at(slot) is some(after)
-        and after.expires >= min(before.expires, now)
-        and after.channels.keeps_numbers_of(
-          before.channels,
-          (old self).dismissed_at(slot, sender, datagram, now),
-          now,
-        )
-    }
-  }
-
-  // A session only starts at, or moves to, an address that has just returned its cookie.
-  claim every slot in 0..@addresses.count {
-    if @session_at(slot) is some(after)
-        and (after.path != (old self).session_at(slot)?.path
-          or (wire.parse(datagram) is some(:allocate(_, _))
-            and not @is_bystander(slot, old self, now))) {
-      after.path == sender
-        and cookie_in(wire.parse(datagram)) is some(cookie)
-        and @cookies.confirms(cookie, sender, now)
-    }
-  }
-
-  // A peer is invited only by a fresh request that lists it and has the session's signature.
-  claim every slot in 0..@addresses.count {
-    every peer: Endpoint {
-      if @invited_until(slot, peer) is some(expiry)
-          and expiry != (old self).invited_until(slot, peer) {
-        expiry == now + 5m
-          and (old self).session_at(slot) is some(before)
-          and before.key.has_signed(datagram)
-          and wire.parse(datagram) is some(:request(header, :invite(peers)))
-          and peers.has(peer)
-          and header.number > before.last_number
-      }
-    }
-  }
-
-  // When an address gets a new holder, nobody has an invitation for it.
-  claim every given in 0..@addresses.count {
-    if @has_new_holder(given, old self, now) {
-      every slot in 0..@addresses.count { @invited_until(slot, @addresses.at(given)) is none }
-    }
-  }
-
-  // Nothing that a caller sends makes a peer count as having spoken.
-  claim every slot in 0..@addresses.count {
-    if @session_at(slot) is some(after) {
-      after.invitations.by_peer.is_empty()
-        or @is_bystander(slot, old self, now)
-        or ((old self).session_at(slot) is some(before)
-          and after.key == before.key
-          and after.invitations.hears_nobody_new(
-            before.invitations,
-            (old self).dismissed_at(slot, sender, datagram, now),
-            now,
-          ))
-    }
-  }
-
-  // Data leaves unchanged, and only for the invited peer that its confirmed sender named.
-  claim if result.action is :to_peer(slot, route, payload) {
-    route.endpoint() is some(peer)
-      and @heard_from(slot, peer) == route
-      and @may_send(sender, datagram, slot, peer, payload, now)
-  }
-
-  claim if result.action is :to_neighbor(slot, neighbor, payload) {
-    neighbor < @addresses.count
-      and @may_send(sender, datagram, slot, @addresses.at(neighbor), payload, now)
-  }
-
-  // And all such data does leave, unless it's too large or its device can't afford it.
-  claim every peer: Endpoint {
-    if wire.parse(datagram) is some(:data(port, _, payload))
-        and payload.size <= 65_486
-        and (old self).can_afford(Int(port) - @addresses.first_port, :to_peers, payload.size, now)
-        and @may_send(sender, datagram, Int(port) - @addresses.first_port, peer, payload, now) {
-      result.action is :to_peer(_, _, _) | :to_neighbor(_, _, _)
-    }
-  }
-
-  // A datagram counts toward the session that it names, and only once it's recorded.
-  claim result.slot == if @is_own(sender) { none } else { @slot_named_by(wire.parse(datagram)) }
+  // Counts (rule 8), which only change once the step is recorded
+  claim arrival.counts_toward_named_session(result)
   claim @has_same_counts(old self, now)
-  claim if result.action is :to_peer(_, _, payload) | :to_neighbor(_, _, payload) {
-    result.payload_size == payload.size
-  }
 
   if @is_own(sender) { return Step { action: :drop(:not_invited) } }
   match wire.parse(datagram) else return Step { action: :drop(:malformed) } {
@@ -583,7 +426,7 @@ fn Relay.allocate(
     @addresses.slot_of(address) is some(slot)
       and @session_at(slot) is some(given)
       and given.origin == Origin { device: request.device, nonce, salt }
-      and (now < given.expires or given.expires == now + 10m)
+      and (now < given.expires or given.expires == now + promised_session_life)
   }
 
   // A new session lasts 10 minutes, and inherits nothing from the last one at its address.
@@ -593,7 +436,7 @@ fn Relay.allocate(
       or (@session_at(slot) is some(new)
         and result == :allocated(@addresses.at(slot), new.origin.salt)
         and new.key == key.for_session(nonce, new.origin.salt)
-        and new.expires == now + 10m
+        and new.expires == now + promised_session_life
         and new.invitations.by_peer.is_empty()
         and new.channels.by_number.is_empty())
   }

@@ -1,6 +1,13 @@
 // The terms that relay.stet's claims are written in.
 part of relay
 
+// PROTOCOL.md's numbers. The code has constants of its own for them, which claims mustn't use, or a
+// slip in one would change the claim too and still be proved.
+const promised_session_life = 10m
+const promised_address_rest = 5m
+const promised_invitation_life = 5m
+const promised_payload_size = 65_486
+
 spec fn Relay.session_at(self, slot: Int) -> Session? {
   if 0 <= slot < @sessions.size { @sessions[slot] } else { none }
 }
@@ -9,17 +16,18 @@ spec fn Relay.invited_until(self, slot: Int, peer: Endpoint) -> MonotonicTime? {
   (try @session_at(slot)).invitations.expiry_of(peer)
 }
 
-spec fn Relay.session_on(self, port: u16) -> Session? {
-  @session_at(Int(port) - @addresses.first_port)
-}
-
 spec fn Relay.heard_from(self, slot: Int, peer: Endpoint) -> net.Peer? {
   (try @session_at(slot)).invitations.heard_from(peer)
 }
 
-// The slot has never been used, or its last session ended at least 5 minutes ago.
+// The slot's session, if it's live or its address is still resting.
+spec fn Relay.holder_of(self, slot: Int, now: MonotonicTime) -> Session? {
+  session = try @session_at(slot)
+  if now < session.expires + promised_address_rest { session } else { none }
+}
+
 spec fn Relay.has_rested(self, slot: Int, now: MonotonicTime) -> Bool {
-  not (@session_at(slot) is some(session) and now < session.expires + 5m)
+  @holder_of(slot, now) is none
 }
 
 // The slot's session isn't the one that was there, or is live where none was.
@@ -41,50 +49,8 @@ spec fn Relay.is_bystander(self, slot: Int, before: Relay, now: MonotonicTime) -
         or (new.invitation_for(peer) is none
           and @addresses.slot_of(peer) is some(given)
           and before.has_rested(given, now)
-          and @session_at(given)?.expires == now + 10m)
+          and @session_at(given)?.expires == now + promised_session_life)
     }
-}
-
-// The datagram is a request, signed by the device or the session that it names.
-spec fn Relay.is_signed_request(self, datagram: [u8]) -> Bool {
-  match wire.parse(datagram) {
-    some(:allocate(_, request)) => @secret.for_device(request.device).has_signed(datagram)
-    some(:request(header, _)) =>
-      @session_on(header.port) is some(session) and session.key.has_signed(datagram)
-    else => false
-  }
-}
-
-// It has no good signature, and isn't from the confirmed address of the session that it names.
-spec fn Relay.is_from_outsider(self, sender: net.Peer, datagram: [u8]) -> Bool {
-  not @is_signed_request(datagram)
-    and not (@slot_named_by(wire.parse(datagram)) is some(slot)
-      and @session_at(slot)?.path == sender)
-}
-
-spec fn Relay.is_stale_request(self, datagram: [u8]) -> Bool {
-  wire.parse(datagram) is some(:request(header, _))
-    and @session_on(header.port) is some(session)
-    and header.number <= session.last_number
-}
-
-// The peers that the datagram dismisses from this slot's session.
-spec fn Relay.dismissed_at(
-  self,
-  slot: Int,
-  sender: net.Peer,
-  datagram: [u8],
-  now: MonotonicTime,
-) -> [Endpoint] {
-  if wire.parse(datagram) is some(:request(header, command))
-      and header.port == @addresses.first_port + slot
-      and @session_at(slot) is some(session)
-      and session.key.has_signed(datagram)
-      and not @is_own(sender) {
-    session.dismissed_by(sender, header.number, command, now)
-  } else {
-    []
-  }
 }
 
 // The slot's session has the same path and lifetime, and the same invitation and channels for this
@@ -118,7 +84,7 @@ spec fn Relay.is_right_for_packet(
   if @session_at(slot) is some(session)
       and session.has_invited(peer, now)
       and not @addresses.forbids(peer)
-      and payload.size <= 65_486
+      and payload.size <= promised_payload_size
       and @can_afford(slot, :from_peers, payload.size, now) {
     action is :to_caller(path, frame)
       and path == session.path
@@ -127,28 +93,6 @@ spec fn Relay.is_right_for_packet(
   } else {
     action is :drop(_)
   }
-}
-
-// The datagram is this payload for this peer, from the confirmed address of a session that has
-// invited it. The peer isn't forbidden, and has spoken unless it's another address of this relay.
-spec fn Relay.may_send(
-  self,
-  sender: net.Peer,
-  datagram: [u8],
-  slot: Int,
-  peer: Endpoint,
-  payload: [u8],
-  now: MonotonicTime,
-) -> Bool {
-  @session_at(slot) is some(session)
-    and session.path == sender
-    and session.has_invited(peer, now)
-    and not @addresses.forbids(peer)
-    and (@heard_from(slot, peer) is not none or @addresses.slot_of(peer) is not none)
-    and wire.parse(datagram) is some(:data(port, name, sent))
-    and port == @addresses.first_port + slot
-    and sent == payload
-    and session.is_name_of(name, peer, now)
 }
 
 spec fn Relay.can_afford(
@@ -210,20 +154,4 @@ spec fn Relay.has_same_counts(self, before: Relay, now: MonotonicTime) -> Bool {
 
 spec fn Step.counts_toward(self, slot: Size, payload: [u8]) -> Bool {
   @slot == slot and (@action is :drop(_) or @payload_size == payload.size)
-}
-
-spec fn Relay.slot_named_by(self, message: wire.Message?) -> Size? {
-  match message {
-    some(:request(Header { port, .. }, _)) | some(:data(port, _, _)) =>
-      @addresses.slot_of_port(port)
-    else => none
-  }
-}
-
-spec fn cookie_in(message: wire.Message?) -> wire.Cookie? {
-  match message {
-    some(:allocate(_, request)) => request.cookie
-    some(:request(_, :move(cookie))) => cookie
-    else => none
-  }
 }
