@@ -438,7 +438,8 @@ fn Relay.allocate(
         and new.key == key.for_session(nonce, new.origin.salt)
         and new.expires == now + promised_session_life
         and new.invitations.by_peer.is_empty()
-        and new.channels.by_number.is_empty())
+        and new.channels.by_number.is_empty()
+        and new.traffic == Traffic {})
   }
 
   // A device is only told that it's blocked if it is, and then it's told nothing else.

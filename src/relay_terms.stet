@@ -147,7 +147,8 @@ spec fn Relay.has_same_terms(self, before: Relay) -> Bool {
 // No count has changed, except that a new session's start from zero.
 spec fn Relay.has_same_counts(self, before: Relay, now: MonotonicTime) -> Bool {
   @totals == before.totals and every slot in 0..@addresses.count {
-    @session_at(slot)?.traffic == before.session_at(slot)?.traffic
+    (@session_at(slot)?.traffic == before.session_at(slot)?.traffic
+        and not @has_new_holder(slot, before, now))
       or (before.has_rested(slot, now) and @session_at(slot)?.traffic == Traffic {})
   }
 }
