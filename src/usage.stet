@@ -1,8 +1,8 @@
 // What each device has carried since the log's last totals.
 import ./traffic { Fate, Traffic, Volume }
 
-// One count of a usage line, for claims.
-pub type Measure = carried(Volume) | over_limit
+// One count of a usage line.
+pub spec type Measure = carried(Volume) | over_limit
 
 pub spec fn Measure.count_in(self, traffic: Traffic) -> Int {
   match self {
